@@ -1,0 +1,46 @@
+// A yearbook's signoff desk, where editors lay out pages and advisers release them for printing.
+//
+// NOTES.md lists what must always hold, and `State.rules` in rules.stet holds every change to it.
+
+import cores
+import settings
+import system
+import server/config
+import server/http
+import server/saved_state
+import ./access
+import ./state { database }
+import ./student_routes
+
+fn add_routes(edit router: http.Router<Text>) {
+  student_routes.add_routes(edit router)
+  router.health("/healthz", () => true)
+}
+
+pub fn main() {
+  system.private_file_modes()  // so that this machine's other users can't read what it saves
+  host = settings.host("HOST") else "127.0.0.1"
+  port = settings.port("PORT") else 8080
+  advisers = config.tokens_from_env("ADVISER_TOKENS")
+  http_config = http.Config {
+    max_body: 65_536,
+    staff_role: access.adviser_role,
+    logged_params: ["id"],
+  }
+
+  // Check the settings first, since opening the data may upgrade it, and that can't be undone.
+  http_config.validate(host)
+  with saved_state.Store = database.open() {
+    cores.each(config.core_count(port), _ => {
+      http.serve(
+        host,
+        port,
+        http_config,
+        request => access.sign_in(advisers, request),
+        http.coded_errors,
+        add_routes,
+        store: database.upkeep(),
+      )
+    })
+  }
+}
