@@ -1,17 +1,29 @@
 // Who is calling, and what only an adviser may do.
+import codec
 import error
 import server/auth
 import server/config
 import server/http
 import server/saved_state { Tx }
+import ./state { database }
 
+pub const editor_role = 0
 pub const adviser_role = 1
 
 // The caller of a route that's only for advisers.
 pub type Adviser = http.Staff<Text>
 
+// Advisers come from a setting, and editors from the store.
 pub fn sign_in(advisers: config.Tokens, request: http.SignInRequest) -> auth.SignIn<Text> {
-  auth.by_proof(auth.verify_token(request.bearer(), advisers), adviser_role)
+  if auth.verify_token(request.bearer(), advisers) is some(proof) {
+    return auth.by_proof(proof, adviser_role)
+  }
+
+  auth.by_hash(request.bearer(), hash => {
+    (id, _) =
+      database.state().editors.find(it => it.token_hash, codec.hex(hash)) else return :unknown
+    :found(id, editor_role)
+  })
 }
 
 // Each change that's only for advisers begins with this, so that it's safe from any route.

@@ -1,4 +1,5 @@
 // Helpers for the tests that run the real server on a simulated network, disk and clock.
+import json
 import server/scenarios { Reply, TestClient, as_user }
 import ./main
 
@@ -11,3 +12,9 @@ pub fn with_token(name: Str, token: Str) -> TestClient {
 }
 
 pub fn adviser() -> TestClient { with_token("rivera", "a-long-token-for-rivera") }
+
+pub fn new_editor(name: Str) -> TestClient {
+  with_token(name, adviser().post("/editors", named(name)).text_at("token"))
+}
+
+fn named(name: Str) -> Text { json.object().put("name", name).finish() }

@@ -9,10 +9,12 @@ import server/config
 import server/http
 import server/saved_state
 import ./access
+import ./editor_routes
 import ./state { database }
 import ./student_routes
 
 fn add_routes(edit router: http.Router<Text>) {
+  editor_routes.add_routes(edit router)
   student_routes.add_routes(edit router)
   router.health("/healthz", () => true)
 }

@@ -1,6 +1,7 @@
 // The stored data. Each change is synced to disk before its response is sent.
 part rules
 
+import error
 import server/saved_state { Tx }
 import server/store
 import ./access { adviser_role }
@@ -10,7 +11,18 @@ pub type Name = Text
 
 pub data Student { name: Name }
 
-pub type State { pub students: store.Table<Text, Student> = store.Table() }
+pub data Editor { name: Name, token_hash: Text }
+pub data EditorIndexes { token_hash: store.Index<Text> }
+
+pub EditorIndexes is store.Indexes<Text, Editor> {
+  fn add_keys(edit self, _id: Text, editor: Editor) { @token_hash.add_unique(editor.token_hash) }
+}
+
+pub type State {
+  pub editors: store.Table<Text, Editor, store.InMemory, EditorIndexes> = store.Table(),
+  pub students: store.Table<Text, Student> = store.Table(),
+}
+
 pub State is store.Tables
 
 pub const database = saved_state.Database<State>.new()
