@@ -18,3 +18,15 @@ pub fn new_editor(name: Str) -> TestClient {
 }
 
 fn named(name: Str) -> Text { json.object().put("name", name).finish() }
+
+// The status and the code of a refusal, as in "409 over_budget".
+pub fn refusal(reply: Reply) -> Text { "{reply.status()} {reply.text_at("error")}" }
+
+pub fn set_book(client: TestClient, page_budget: Int, signature_size: Int) -> Reply {
+  settings = json.object().put("page_budget", page_budget).put("signature_size", signature_size)
+  client.put("/book", settings.finish())
+}
+
+pub fn start_spread(client: TestClient, number: Int) -> Reply {
+  client.put("/spreads/{number}", `{"title":"Clubs"}`)
+}

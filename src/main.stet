@@ -9,11 +9,13 @@ import server/config
 import server/http
 import server/saved_state
 import ./access
+import ./book_routes
 import ./editor_routes
 import ./state { database }
 import ./student_routes
 
 fn add_routes(edit router: http.Router<Text>) {
+  book_routes.add_routes(edit router)
   editor_routes.add_routes(edit router)
   student_routes.add_routes(edit router)
   router.health("/healthz", () => true)
@@ -27,7 +29,7 @@ pub fn main() {
   http_config = http.Config {
     max_body: 65_536,
     staff_role: access.adviser_role,
-    logged_params: ["id"],
+    logged_params: ["id", "number"],
   }
 
   // Check the settings first, since opening the data may upgrade it, and that can't be undone.

@@ -11,14 +11,25 @@ pub State is saved_state.Stored {
   }
 
   fn rules(before: State, after: State, edit tx: Tx) {
-    State { editors, students } = after  // A new table won't compile until it's listed here.
+    // A new table won't compile until it's listed here.
+    State { binding, editors, students, spreads } = after
     is_adviser = tx.role >= adviser_role
 
-    kept_roster = tx.keeps_rule(
-      "only an adviser changes the roster or the editors",
-      students.all_changes(before.students, (_, _, _) => is_adviser)
+    kept_settings = tx.keeps_rule(
+      "only an adviser changes the settings, the roster or the editors",
+      (is_adviser or binding == before.binding)
+        and students.all_changes(before.students, (_, _, _) => is_adviser)
         and editors.all_changes(before.editors, (_, _, _) => is_adviser),
     )
-    proved require kept_roster
+    proved require kept_settings
+
+    kept_budget = tx.keeps_rule(
+      "nothing lies outside the page budget",
+      spreads.all_changes(
+        before.spreads,
+        (number, _, now) => now is none or binding.has_spread(number),
+      ) and (binding == before.binding or after.fits(binding)),
+    )
+    proved require kept_budget
   }
 }

@@ -11,14 +11,33 @@ fn broken_rule(before: State, role: Int, make_edit: fn(edit State)) -> Text? {
   "{broken.text()}"
 }
 
-test "only an adviser changes the roster or the editors" {
-  role = each(editor_role, adviser_role)
-  changes_roster = each(true, false)
-  broken = broken_rule(State {}, role, state => if changes_roster {
-    state.students.put("ann", Student { name: "Ann" })
-  } else {
-    state.editors.put("eli", Editor { name: "Eli", token_hash: "" })
+// A book of two signatures of two pages, with all three of its spreads started.
+fn small_book() -> State {
+  var state = State { binding: Binding { page_budget: 4, signature_size: 2 } }
+  for number in 0..=2 { state.spreads.put(number, Spread { title: "Clubs" }) }
+  state
+}
+
+type Setting = budget | roster | editors
+
+test "only an adviser changes the settings, the roster or the editors" {
+  (role, setting) = (each(editor_role, adviser_role), each(Setting.all))
+  broken = broken_rule(small_book(), role, state => match setting {
+    :budget => state.binding = Binding { page_budget: 6, signature_size: 2 }
+    :roster => state.students.put("cy", Student { name: "Cy" })
+    :editors => state.editors.put("eli", Editor { name: "Eli", token_hash: "" })
   })
 
   expect (broken is none) == (role == adviser_role)
+}
+
+test "nothing lies outside the page budget" {
+  cuts_budget = each(true, false)
+  broken = broken_rule(small_book(), adviser_role, state => if cuts_budget {
+    state.binding = Binding { page_budget: 2, signature_size: 2 }
+  } else {
+    state.spreads.put(3, Spread { title: "Sports" })
+  })
+
+  expect broken == "nothing lies outside the page budget"
 }

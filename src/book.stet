@@ -1,0 +1,29 @@
+// The book's plan: its page budget, and the spreads within that.
+import error
+import server/saved_state { Tx }
+import ./access
+import ./binding { Binding }
+import ./state { Spread, State }
+
+pub fn set_binding(edit state: State, tx: Tx, binding: Binding) {
+  access.check_adviser(tx)
+  if not state.fits(binding) {
+    fail error.conflict("Remove what's past the new budget first.", code: "budget_too_small")
+  }
+
+  state.binding = binding
+}
+
+// Starts a spread, or gives it a new title.
+pub fn put_spread(edit state: State, number: Int, take spread: Spread) {
+  if not state.binding.has_spread(number) {
+    fail error.conflict("That spread is outside the page budget.", code: "over_budget")
+  }
+
+  state.spreads.put(number, spread)
+}
+
+pub fn remove_spread(edit state: State, number: Int) {
+  _ = error.found(state.spreads.get(number))
+  state.spreads.remove(number)
+}
