@@ -25,5 +25,9 @@ pub fn put_spread(edit state: State, number: Int, take spread: Spread) {
 
 pub fn remove_spread(edit state: State, number: Int) {
   _ = error.found(state.spreads.get(number))
+  if state.layouts.has(2 * number) or state.layouts.has(2 * number + 1) {
+    fail error.conflict("Clear the spread's pages first.", code: "spread_not_empty")
+  }
+
   state.spreads.remove(number)
 }

@@ -30,3 +30,23 @@ pub fn set_book(client: TestClient, page_budget: Int, signature_size: Int) -> Re
 pub fn start_spread(client: TestClient, number: Int) -> Reply {
   client.put("/spreads/{number}", `{"title":"Clubs"}`)
 }
+
+// Sets up a book of two signatures of four pages, with every spread started. Returns its editor.
+pub fn open_desk() -> TestClient {
+  editor = new_editor("Eli")
+  expect set_book(adviser(), 8, 4).status() == 200
+  for number in 0..=4 { expect start_spread(editor, number).status() == 200 }
+  editor
+}
+
+// Returns the student's id.
+pub fn new_student(name: Str) -> Text { adviser().post("/students", named(name)).text_at("id") }
+
+pub fn put_page(client: TestClient, page: Int, students: [Text]) -> Reply {
+  layout = json.object().put("content", "Chess club").put("students", students)
+  client.put("/pages/{page}", layout.finish())
+}
+
+pub fn act(client: TestClient, page: Int, action: Str) -> Reply {
+  client.post("/pages/{page}/{action}", "")
+}

@@ -11,12 +11,14 @@ import server/saved_state
 import ./access
 import ./book_routes
 import ./editor_routes
+import ./page_routes
 import ./state { database }
 import ./student_routes
 
 fn add_routes(edit router: http.Router<Text>) {
   book_routes.add_routes(edit router)
   editor_routes.add_routes(edit router)
+  page_routes.add_routes(edit router)
   student_routes.add_routes(edit router)
   router.health("/healthz", () => true)
 }
@@ -27,7 +29,7 @@ pub fn main() {
   port = settings.port("PORT") else 8080
   advisers = config.tokens_from_env("ADVISER_TOKENS")
   http_config = http.Config {
-    max_body: 65_536,
+    max_body: 131_072,  // This fits the largest page, however its JSON is escaped.
     staff_role: access.adviser_role,
     logged_params: ["id", "number"],
   }

@@ -12,7 +12,7 @@ pub State is saved_state.Stored {
 
   fn rules(before: State, after: State, edit tx: Tx) {
     // A new table won't compile until it's listed here.
-    State { binding, editors, students, spreads } = after
+    State { binding, editors, students, spreads: _, layouts: _ } = after
     is_adviser = tx.role >= adviser_role
 
     kept_settings = tx.keeps_rule(
@@ -23,13 +23,18 @@ pub State is saved_state.Stored {
     )
     proved require kept_settings
 
-    kept_budget = tx.keeps_rule(
-      "nothing lies outside the page budget",
-      spreads.all_changes(
-        before.spreads,
-        (number, _, now) => now is none or binding.has_spread(number),
-      ) and (binding == before.binding or after.fits(binding)),
-    )
+    kept_budget = tx.keeps_rule("nothing lies outside the page budget", keeps_budget(before, after))
     proved require kept_budget
   }
+}
+
+fn keeps_budget(before: State, after: State) -> Bool {
+  binding = after.binding
+  after.spreads.all_changes(before.spreads, (number, _, _) => {
+    binding.has_spread(number) or not after.spreads.has(number)
+  })
+    and after.layouts.all_changes(before.layouts, (page, _, _) => {
+      binding.has_page(page) or not after.layouts.has(page)
+    })
+    and (binding == before.binding or after.fits(binding))
 }

@@ -21,11 +21,31 @@ pub EditorIndexes is store.Indexes<Text, Editor> {
 
 pub data Spread { title: Name }
 
+// A page's copy, or a link to its artwork.
+pub type Content = Text where it.size <= 10_000, "must be at most 10,000 bytes"
+
+// The ids of the students who are pictured.
+pub type Tags = List<Text> where it.size <= 1_000, "must have at most 1,000 students"
+
+pub data Layout { content: Content, students: Tags }
+pub data LayoutIndexes { student: store.Index<Text> }
+
+pub LayoutIndexes is store.Indexes<Int, Layout> {
+  fn add_keys(edit self, _page: Int, layout: Layout) {
+    claim every id: Text {
+      @student.has(id) == ((old @student).has(id) or layout.students.has(id))
+    }
+
+    for id in layout.students { @student.add(id) }
+  }
+}
+
 pub type State {
   pub binding: Binding = Binding {},
   pub editors: store.Table<Text, Editor, store.InMemory, EditorIndexes> = store.Table(),
   pub students: store.Table<Text, Student> = store.Table(),
   pub spreads: store.Table<Int, Spread> = store.Table(),
+  pub layouts: store.Table<Int, Layout, store.InMemory, LayoutIndexes> = store.Table(),  // by page
 }
 
 pub State is store.Tables
@@ -35,4 +55,5 @@ pub const database = saved_state.Database<State>.new()
 // Whether all that has been started is within the budget of `binding`.
 pub fn State.fits(self, binding: Binding) -> Bool {
   @spreads.keys_in(:all).all(number => binding.has_spread(number))
+    and @layouts.keys_in(:all).all(page => binding.has_page(page))
 }

@@ -11,12 +11,16 @@ fn broken_rule(before: State, role: Int, make_edit: fn(edit State)) -> Text? {
   "{broken.text()}"
 }
 
-// A book of two signatures of two pages, with all three of its spreads started.
+// A book of two signatures of two pages, with Ann on pages 1 and 3, and Bo on page 2.
 fn small_book() -> State {
   var state = State { binding: Binding { page_budget: 4, signature_size: 2 } }
   for number in 0..=2 { state.spreads.put(number, Spread { title: "Clubs" }) }
+  for id in ["ann", "bo"] { state.students.put(id, Student { name: id }) }
+  for (page, id) in [(1, "ann"), (2, "bo"), (3, "ann")] { state.layouts.put(page, showing([id])) }
   state
 }
+
+fn showing(students: [Text]) -> Layout { Layout { content: "", students: copy students } }
 
 type Setting = budget | roster | editors
 
@@ -31,12 +35,20 @@ test "only an adviser changes the settings, the roster or the editors" {
   expect (broken is none) == (role == adviser_role)
 }
 
+type Overrun = add_spread | add_page | cut_off_spread | cut_off_page
+
 test "nothing lies outside the page budget" {
-  cuts_budget = each(true, false)
-  broken = broken_rule(small_book(), adviser_role, state => if cuts_budget {
-    state.binding = Binding { page_budget: 2, signature_size: 2 }
-  } else {
-    state.spreads.put(3, Spread { title: "Sports" })
+  broken = broken_rule(small_book(), adviser_role, state => match each(Overrun.all) {
+    :add_spread => state.spreads.put(3, Spread { title: "Sports" })
+    :add_page => state.layouts.put(5, showing([]))
+    :cut_off_spread => {
+      state.binding = Binding { page_budget: 2, signature_size: 2 }
+      state.layouts.remove(3)
+    }
+    :cut_off_page => {
+      state.binding = Binding { page_budget: 2, signature_size: 2 }
+      state.spreads.remove(2)
+    }
   })
 
   expect broken == "nothing lies outside the page budget"
