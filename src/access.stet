@@ -5,7 +5,7 @@ import server/auth
 import server/config
 import server/http
 import server/saved_state { Tx }
-import ./state { database }
+import ./state { Author, database, State }
 
 pub const editor_role = 0
 pub const adviser_role = 1
@@ -29,4 +29,9 @@ pub fn sign_in(advisers: config.Tokens, request: http.SignInRequest) -> auth.Sig
 // Each change that's only for advisers begins with this, so that it's safe from any route.
 pub fn check_adviser(tx: Tx) {
   if tx.role < adviser_role { fail error.forbidden() }
+}
+
+// Who is making this change. An adviser's id is their name.
+pub fn author(state: State, tx: Tx) -> Author {
+  Author { id: tx.user_id, name: state.editors.get(tx.user_id)?.name else tx.user_id }
 }

@@ -42,11 +42,18 @@ pub fn open_desk() -> TestClient {
 // Returns the student's id.
 pub fn new_student(name: Str) -> Text { adviser().post("/students", named(name)).text_at("id") }
 
-pub fn put_page(client: TestClient, page: Int, students: [Text]) -> Reply {
-  layout = json.object().put("content", "Chess club").put("students", students)
+pub fn version_of(page: Int) -> Int { adviser().get("/pages/{page}").int_at("version") }
+
+// This and `act` send the page's current version, unless they're given another.
+pub fn put_page(client: TestClient, page: Int, students: [Text], version: Int? = none) -> Reply {
+  layout = seen(page, version).put("content", "Chess club").put("students", students)
   client.put("/pages/{page}", layout.finish())
 }
 
-pub fn act(client: TestClient, page: Int, action: Str) -> Reply {
-  client.post("/pages/{page}/{action}", "")
+pub fn act(client: TestClient, page: Int, action: Str, version: Int? = none) -> Reply {
+  client.post("/pages/{page}/{action}", seen(page, version).finish())
+}
+
+fn seen(page: Int, version: Int?) -> json.Writer {
+  json.object().put("version", version else version_of(page))
 }

@@ -4,16 +4,24 @@ import json { Json }
 import server/http { Request, Response, SignedIn }
 import server/verbs { Verbs }
 import ./pages
-import ./state { Content, database, Layout, State, Tags }
+import ./state { Action, Author, Content, database, Layout, State, Tags }
 
 pub fn add_routes(edit router: http.Router<Text>) {
   router.read("GET /pages/:number", show)
+  router.read("GET /pages/:number/history", show_history)
   router.write("PUT /pages/:number", lay_out)
   router.write("POST /pages/:number/clear", clear)
 }
 
 data TagView is Json { id: Text, name: Text }
-data PageView is Json { number: Int, signature: Int, content: Text, students: List<TagView> }
+
+data PageView is Json {
+  number: Int,
+  signature: Int,
+  version: Int,
+  content: Text,
+  students: List<TagView>,
+}
 
 // Every page in the budget can be shown, even before it's laid out.
 fn page_view(state: State, number: Int) -> PageView {
@@ -22,6 +30,7 @@ fn page_view(state: State, number: Int) -> PageView {
   PageView {
     number,
     signature: state.binding.signature_of(number),
+    version: state.version(number),
     content: layout.content,
     students: layout.students.map(id => {
       student = state.students.get(id) else panic("a tagged student stays on the roster")
@@ -34,20 +43,41 @@ fn show(_: SignedIn<Text>, request: Request, number: Int) -> PageView {
   database.read(request, state => page_view(state, number))
 }
 
+data EntryView is Json { version: Int, action: Action, by: Author, at: Moment }
+data HistoryView is Json { entries: List<EntryView>, next: Text? }
+data Cursor is http.Query { from: Text = "" }
+
+const entries_per_reply = 100
+
+// The newest entry comes first.
+fn show_history(_: SignedIn<Text>, request: Request, number: Int, cursor: Cursor) -> HistoryView {
+  database.read(request, state => {
+    if not state.binding.has_page(number) and state.version(number) == 0 { fail error.not_found() }
+    entries = state.history.all().under(number).reversed()
+    found = entries.page(cursor.from, entries_per_reply, ((_, version), entry) => {
+      EntryView { version, action: entry.action, by: entry.by, at: entry.at }
+    })
+
+    HistoryView { entries: found.items, next: found.next }
+  })
+}
+
 // `students` has no default, so that leaving it out can't remove a page's tags.
-data NewLayout is Json { content: Content, students: Tags }
+data NewLayout is Json { version: Int, content: Content, students: Tags }
 
 fn lay_out(caller: SignedIn<Text>, request: Request, number: Int, new: NewLayout) -> Response {
   layout = Layout { content: new.content, students: Set.of(new.students).keys() }
-  database.write(request, caller, (state, _) => {
-    pages.lay_out(edit state, number, layout)
+  database.write(request, caller, (state, tx) => {
+    pages.lay_out(edit state, tx, number, new.version, layout)
     http.json_of(200, page_view(state, number))
   })
 }
 
-fn clear(caller: SignedIn<Text>, request: Request, number: Int) -> Response {
-  database.write(request, caller, (state, _) => {
-    pages.clear(edit state, number)
+data Seen is Json { version: Int }
+
+fn clear(caller: SignedIn<Text>, request: Request, number: Int, seen: Seen) -> Response {
+  database.write(request, caller, (state, tx) => {
+    pages.clear(edit state, tx, number, seen.version)
     http.json_of(200, page_view(state, number))
   })
 }

@@ -1,5 +1,8 @@
+import tasks
 import server/scenarios
-import ./desk { act, adviser, new_student, open_desk, put_page, refusal, set_book, with_server }
+import ./desk {
+  act, adviser, new_editor, new_student, open_desk, put_page, refusal, set_book, with_server,
+}
 
 with scenarios
 
@@ -19,7 +22,7 @@ test "a page has to be within the budget, and in a spread that's been started" {
   with_server(() => {
     editor = open_desk()
     for page in [0, 9] {
-      expect refusal(put_page(editor, page, [])) == "409 over_budget"
+      expect refusal(put_page(editor, page, [], version: 0)) == "409 over_budget"
       expect editor.get("/pages/{page}").status() == 404
     }
 
@@ -41,5 +44,44 @@ test "a page has to be cleared before its spread is removed, or the budget is cu
     expect act(editor, 5, "clear").status() == 200
     expect set_book(adviser(), 4, 4).status() == 200
     expect editor.delete("/spreads/2").status() == 204
+  })
+}
+
+test "when two editors change the same version of a page, only one succeeds" {
+  with_server(() => {
+    editors = [open_desk(), new_editor("Max")]
+    replies =
+      simulate(only: [], () => tasks.map_index(2, i => put_page(editors[i], 1, [], version: 0)))
+    expect replies.map(reply => reply.status()).sorted() == [200, 409]
+  })
+}
+
+test "history says who did what, even after the page is cleared and its editor is removed" {
+  with_server(() => {
+    editor = open_desk()
+    expect put_page(editor, 1, []).int_at("version") == 1
+    expect refusal(act(adviser(), 1, "clear", version: 0)) == "409 stale_version"
+    expect act(adviser(), 1, "clear").int_at("version") == 2
+    editor_id = adviser().get("/editors").text_at("editors.0.id")
+    expect adviser().delete("/editors/{editor_id}").status() == 204
+
+    history = adviser().get("/pages/1/history")
+    expect history.int_at("entries.size") == 2
+    expect history.text_at("entries.0.action") == "cleared"
+    expect history.text_at("entries.0.by.name") == "rivera"
+    expect history.text_at("entries.1.action") == "laid_out"
+    expect history.text_at("entries.1.by.name") == "Eli"
+    expect adviser().get("/pages/9/history").status() == 404
+  })
+}
+
+test "a long history comes in parts" {
+  with_server(() => {
+    editor = open_desk()
+    for version in 0..101 { expect put_page(editor, 1, [], version).status() == 200 }
+    first = editor.get("/pages/1/history")
+    expect first.int_at("entries.size") == 100 and first.int_at("entries.0.version") == 101
+    rest = editor.get("/pages/1/history?from={first.text_at("next")}")
+    expect rest.int_at("entries.size") == 1 and rest.int_at("entries.0.version") == 1
   })
 }

@@ -12,7 +12,7 @@ pub State is saved_state.Stored {
 
   fn rules(before: State, after: State, edit tx: Tx) {
     // A new table won't compile until it's listed here.
-    State { binding, editors, students, spreads: _, layouts: _ } = after
+    State { binding, editors, students, spreads: _, layouts: _, history: _ } = after
     is_adviser = tx.role >= adviser_role
 
     kept_settings = tx.keeps_rule(
@@ -25,6 +25,10 @@ pub State is saved_state.Stored {
 
     kept_budget = tx.keeps_rule("nothing lies outside the page budget", keeps_budget(before, after))
     proved require kept_budget
+
+    kept_history =
+      tx.keeps_rule("every change to a page stays in its history", keeps_history(before, after))
+    proved require kept_history
   }
 }
 
@@ -37,4 +41,11 @@ fn keeps_budget(before: State, after: State) -> Bool {
       binding.has_page(page) or not after.layouts.has(page)
     })
     and (binding == before.binding or after.fits(binding))
+}
+
+fn keeps_history(before: State, after: State) -> Bool {
+  after.history.all_old_rows(before.history, _ => false)
+    and after.layouts.all_changes(before.layouts, (page, _, _) => {
+      after.version(page) > before.version(page)
+    })
 }

@@ -2,6 +2,7 @@
 part rules
 
 import error
+import json { Json }
 import server/saved_state { Tx }
 import server/store
 import ./access { adviser_role }
@@ -40,17 +41,34 @@ pub LayoutIndexes is store.Indexes<Int, Layout> {
   }
 }
 
+// The name is kept too, so that a record still makes sense once its editor has been removed.
+pub data Author is Json { id: Text, name: Text }
+
+pub type Action = laid_out | cleared
+pub data Entry { action: Action, by: Author, at: Moment }
+pub data EntryIndexes { author: store.Index<Text> }
+
+pub EntryIndexes is store.Indexes<(Int, Int), Entry> {
+  fn add_keys(edit self, _key: (Int, Int), entry: Entry) { @author.add(entry.by.id) }
+}
+
 pub type State {
   pub binding: Binding = Binding {},
   pub editors: store.Table<Text, Editor, store.InMemory, EditorIndexes> = store.Table(),
   pub students: store.Table<Text, Student> = store.Table(),
   pub spreads: store.Table<Int, Spread> = store.Table(),
   pub layouts: store.Table<Int, Layout, store.InMemory, LayoutIndexes> = store.Table(),  // by page
+
+  // By page, and then by the version that the entry gave it.
+  pub history: store.Table<(Int, Int), Entry, store.InMemory, EntryIndexes> = store.Table(),
 }
 
 pub State is store.Tables
 
 pub const database = saved_state.Database<State>.new()
+
+// How many times a page has changed. This never goes back, even if the page is cleared.
+pub fn State.version(self, page: Int) -> Int { @history.count_under(page) }
 
 // Whether all that has been started is within the budget of `binding`.
 pub fn State.fits(self, binding: Binding) -> Bool {

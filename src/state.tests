@@ -22,6 +22,11 @@ fn small_book() -> State {
 
 fn showing(students: [Text]) -> Layout { Layout { content: "", students: copy students } }
 
+fn State.add_entry(edit self, page: Int) {
+  entry = Entry { action: :laid_out, by: Author { id: "eli", name: "Eli" }, at: Moment.epoch() }
+  @history.insert((page, @version(page) + 1), entry)
+}
+
 type Setting = budget | roster | editors
 
 test "only an adviser changes the settings, the roster or the editors" {
@@ -52,4 +57,16 @@ test "nothing lies outside the page budget" {
   })
 
   expect broken == "nothing lies outside the page budget"
+}
+
+test "every change to a page stays in its history" {
+  var before = small_book()
+  before.add_entry(1)
+  broken = broken_rule(before, adviser_role, state => if each(true, false) {
+    state.layouts.put(1, showing([]))
+  } else {
+    state.history.remove((1, 1))
+  })
+
+  expect broken == "every change to a page stays in its history"
 }

@@ -1,0 +1,31 @@
+// What has been done to each page, and by whom.
+import error
+import server/saved_state { Tx }
+import ./access { adviser_role }
+import ./state { Action, Entry, State }
+
+// History is kept for good, so this stops one editor from filling the server.
+const max_changes_per_editor = 100_000
+
+// Refuses a change from someone who hasn't seen the page as it is now. That keeps one editor from
+// overwriting another's tags, and an adviser from signing off on work that they haven't seen.
+pub fn check_version(state: State, page: Int, seen: Int) {
+  claim succeeds == (seen == state.version(page))
+
+  if seen != state.version(page) {
+    fail error.conflict("The page has changed since that version.", code: "stale_version")
+  }
+}
+
+pub fn check_quota(state: State, tx: Tx) {
+  if tx.role < adviser_role
+      and state.history.count_by(it => it.author, tx.user_id) >= max_changes_per_editor {
+    fail error.conflict("You've made too many changes. Ask for a new token.", code: "over_quota")
+  }
+}
+
+// Call this once for each page that a change touches. It gives the page its next version.
+pub fn record(edit state: State, tx: Tx, page: Int, action: Action) {
+  entry = Entry { action, by: access.author(state, tx), at: tx.now }
+  state.history.insert((page, state.version(page) + 1), entry)
+}
