@@ -57,3 +57,12 @@ pub fn act(client: TestClient, page: Int, action: Str, version: Int? = none) -> 
 fn seen(page: Int, version: Int?) -> json.Writer {
   json.object().put("version", version else version_of(page))
 }
+
+// Takes a page from its layout through to its signoff.
+pub fn approve(editor: TestClient, page: Int, students: [Text]) {
+  expect put_page(editor, page, students).status() == 200
+  expect act(editor, page, "finish").status() == 200
+  expect act(adviser(), page, "signoff").status() == 200
+}
+
+pub fn stage_of(page: Int) -> Text { adviser().get("/pages/{page}").text_at("stage") }

@@ -2,7 +2,7 @@
 import error
 import server/saved_state { Tx }
 import ./access { adviser_role }
-import ./state { Action, Entry, State }
+import ./state { Action, Entry, Note, State, Status }
 
 // History is kept for good, so this stops one editor from filling the server.
 const max_changes_per_editor = 100_000
@@ -24,8 +24,16 @@ pub fn check_quota(state: State, tx: Tx) {
   }
 }
 
-// Call this once for each page that a change touches. It gives the page its next version.
-pub fn record(edit state: State, tx: Tx, page: Int, action: Action) {
-  entry = Entry { action, by: access.author(state, tx), at: tx.now }
+// Gives a page its new status and its next version. Every change to a page ends with this.
+pub fn record(
+  edit state: State,
+  tx: Tx,
+  page: Int,
+  action: Action,
+  status: Status,
+  take note: Note? = none,
+) {
+  entry = Entry { action, status, by: access.author(state, tx), at: tx.now, note }
   state.history.insert((page, state.version(page) + 1), entry)
+  state.statuses.put(page, status)
 }

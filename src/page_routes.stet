@@ -3,14 +3,18 @@ import error
 import json { Json }
 import server/http { Request, Response, SignedIn }
 import server/verbs { Verbs }
+import ./access { Adviser }
 import ./pages
-import ./state { Action, Author, Content, database, Layout, State, Tags }
+import ./state { Action, Author, Content, database, Entry, Layout, Note, Stage, State, Tags }
 
 pub fn add_routes(edit router: http.Router<Text>) {
   router.read("GET /pages/:number", show)
   router.read("GET /pages/:number/history", show_history)
   router.write("PUT /pages/:number", lay_out)
   router.write("POST /pages/:number/clear", clear)
+  router.write("POST /pages/:number/finish", finish)
+  router.write("POST /pages/:number/signoff", sign_off)
+  router.write("POST /pages/:number/reopen", reopen)
 }
 
 data TagView is Json { id: Text, name: Text }
@@ -19,6 +23,7 @@ data PageView is Json {
   number: Int,
   signature: Int,
   version: Int,
+  stage: Stage,
   content: Text,
   students: List<TagView>,
 }
@@ -31,6 +36,7 @@ fn page_view(state: State, number: Int) -> PageView {
     number,
     signature: state.binding.signature_of(number),
     version: state.version(number),
+    stage: state.stage(number),
     content: layout.content,
     students: layout.students.map(id => {
       student = state.students.get(id) else panic("a tagged student stays on the roster")
@@ -43,7 +49,15 @@ fn show(_: SignedIn<Text>, request: Request, number: Int) -> PageView {
   database.read(request, state => page_view(state, number))
 }
 
-data EntryView is Json { version: Int, action: Action, by: Author, at: Moment }
+data EntryView is Json {
+  version: Int,
+  action: Action,
+  stage: Stage,
+  by: Author,
+  at: Moment,
+  note: Text?,
+}
+
 data HistoryView is Json { entries: List<EntryView>, next: Text? }
 data Cursor is http.Query { from: Text = "" }
 
@@ -55,7 +69,8 @@ fn show_history(_: SignedIn<Text>, request: Request, number: Int, cursor: Cursor
     if not state.binding.has_page(number) and state.version(number) == 0 { fail error.not_found() }
     entries = state.history.all().under(number).reversed()
     found = entries.page(cursor.from, entries_per_reply, ((_, version), entry) => {
-      EntryView { version, action: entry.action, by: entry.by, at: entry.at }
+      Entry { action, status, by, at, note } = entry
+      EntryView { version, action, stage: status.stage, by, at, note }
     })
 
     HistoryView { entries: found.items, next: found.next }
@@ -78,6 +93,29 @@ data Seen is Json { version: Int }
 fn clear(caller: SignedIn<Text>, request: Request, number: Int, seen: Seen) -> Response {
   database.write(request, caller, (state, tx) => {
     pages.clear(edit state, tx, number, seen.version)
+    http.json_of(200, page_view(state, number))
+  })
+}
+
+fn finish(caller: SignedIn<Text>, request: Request, number: Int, seen: Seen) -> Response {
+  database.write(request, caller, (state, tx) => {
+    pages.finish(edit state, tx, number, seen.version)
+    http.json_of(200, page_view(state, number))
+  })
+}
+
+data Review is Json { version: Int, note: Note? = none }
+
+fn sign_off(adviser: Adviser, request: Request, number: Int, review: Review) -> Response {
+  database.write(request, adviser, (state, tx) => {
+    pages.sign_off(edit state, tx, number, review.version, review.note)
+    http.json_of(200, page_view(state, number))
+  })
+}
+
+fn reopen(adviser: Adviser, request: Request, number: Int, review: Review) -> Response {
+  database.write(request, adviser, (state, tx) => {
+    pages.reopen(edit state, tx, number, review.version, review.note)
     http.json_of(200, page_view(state, number))
   })
 }

@@ -1,7 +1,8 @@
 import tasks
 import server/scenarios
 import ./desk {
-  act, adviser, new_editor, new_student, open_desk, put_page, refusal, set_book, with_server,
+  act, adviser, approve, stage_of, new_editor, new_student, open_desk, put_page, refusal, set_book,
+  with_server,
 }
 
 with scenarios
@@ -83,5 +84,42 @@ test "a long history comes in parts" {
     expect first.int_at("entries.size") == 100 and first.int_at("entries.0.version") == 101
     rest = editor.get("/pages/1/history?from={first.text_at("next")}")
     expect rest.int_at("entries.size") == 1 and rest.int_at("entries.0.version") == 1
+  })
+}
+
+test "only an adviser signs off, and only on a finished page" {
+  with_server(() => {
+    editor = open_desk()
+    expect stage_of(1) == "empty" and act(editor, 1, "finish").status() == 404
+    expect put_page(editor, 1, []).text_at("stage") == "draft"
+    expect refusal(act(adviser(), 1, "signoff")) == "409 not_awaiting_signoff"
+    expect act(editor, 1, "finish").text_at("stage") == "finished"
+    expect act(editor, 1, "signoff").status() == 403
+    expect act(adviser(), 1, "signoff").text_at("stage") == "signed_off"
+    expect refusal(act(editor, 1, "finish")) == "409 already_finished"
+  })
+}
+
+test "an edit undoes a signoff, and an adviser can't sign off on an edit that they haven't seen" {
+  with_server(() => {
+    editor = open_desk()
+    approve(editor, 1, [])
+    expect put_page(editor, 1, []).text_at("stage") == "draft"
+    seen = act(editor, 1, "finish").int_at("version")
+
+    expect put_page(editor, 1, []).status() == 200 and act(editor, 1, "finish").status() == 200
+    expect refusal(act(adviser(), 1, "signoff", seen)) == "409 stale_version"
+  })
+}
+
+test "an adviser sends a page back with a note" {
+  with_server(() => {
+    editor = open_desk()
+    approve(editor, 1, [])
+    expect act(editor, 1, "reopen").status() == 403
+    reopened = adviser().post("/pages/1/reopen", `{"version":3,"note":"Fix the caption."}`)
+    expect reopened.text_at("stage") == "draft"
+    expect editor.get("/pages/1/history").text_at("entries.0.note") == "Fix the caption."
+    expect refusal(act(adviser(), 1, "reopen")) == "409 already_open"
   })
 }

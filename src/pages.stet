@@ -1,10 +1,11 @@
 // A page's way from layout to signoff. Each step takes the version that its caller last saw.
 import error
 import server/saved_state { Tx }
+import ./access
 import ./history
-import ./state { Layout, State }
+import ./state { Layout, Note, State, Status }
 
-// Replaces what's on a page.
+// Replaces what's on a page. That makes it a draft again, so a signoff never outlasts an edit.
 pub fn lay_out(edit state: State, tx: Tx, page: Int, version: Int, take layout: Layout) {
   if not state.binding.has_page(page) {
     fail error.conflict("That page is outside the page budget.", code: "over_budget")
@@ -21,7 +22,7 @@ pub fn lay_out(edit state: State, tx: Tx, page: Int, version: Int, take layout: 
   history.check_version(state, page, version)
   history.check_quota(state, tx)
   state.layouts.put(page, layout)
-  history.record(edit state, tx, page, :laid_out)
+  history.record(edit state, tx, page, :laid_out, Status { stage: :draft })
 }
 
 pub fn clear(edit state: State, tx: Tx, page: Int, version: Int) {
@@ -29,5 +30,41 @@ pub fn clear(edit state: State, tx: Tx, page: Int, version: Int) {
   history.check_version(state, page, version)
   history.check_quota(state, tx)
   state.layouts.remove(page)
-  history.record(edit state, tx, page, :cleared)
+  history.record(edit state, tx, page, :cleared, Status { stage: :empty })
+}
+
+pub fn finish(edit state: State, tx: Tx, page: Int, version: Int) {
+  _ = error.found(state.layouts.get(page))
+  history.check_version(state, page, version)
+  if state.stage(page) != :draft {
+    fail error.conflict("The page is already finished.", code: "already_finished")
+  }
+
+  history.check_quota(state, tx)
+  history.record(edit state, tx, page, :finished, Status { stage: :finished })
+}
+
+pub fn sign_off(edit state: State, tx: Tx, page: Int, version: Int, take note: Note?) {
+  claim if succeeds { version == (old state).version(page) }
+
+  access.check_adviser(tx)
+  _ = error.found(state.layouts.get(page))
+  history.check_version(state, page, version)
+  if state.stage(page) != :finished {
+    fail error.conflict("The page isn't waiting for a signoff.", code: "not_awaiting_signoff")
+  }
+
+  history.record(edit state, tx, page, :signed_off, Status { stage: :signed_off }, note)
+}
+
+// Sends a page back to its editors.
+pub fn reopen(edit state: State, tx: Tx, page: Int, version: Int, take note: Note?) {
+  access.check_adviser(tx)
+  _ = error.found(state.layouts.get(page))
+  history.check_version(state, page, version)
+  if state.stage(page) == :draft {
+    fail error.conflict("The page is already open.", code: "already_open")
+  }
+
+  history.record(edit state, tx, page, :reopened, Status { stage: :draft }, note)
 }

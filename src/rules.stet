@@ -12,7 +12,7 @@ pub State is saved_state.Stored {
 
   fn rules(before: State, after: State, edit tx: Tx) {
     // A new table won't compile until it's listed here.
-    State { binding, editors, students, spreads: _, layouts: _, history: _ } = after
+    State { binding, editors, students, spreads: _, layouts: _, statuses: _, history: _ } = after
     is_adviser = tx.role >= adviser_role
 
     kept_settings = tx.keeps_rule(
@@ -25,6 +25,12 @@ pub State is saved_state.Stored {
 
     kept_budget = tx.keeps_rule("nothing lies outside the page budget", keeps_budget(before, after))
     proved require kept_budget
+
+    kept_signoff = tx.keeps_rule(
+      "a signoff is an adviser's, of a finished page as it stands",
+      keeps_signoff(before, after, is_adviser),
+    )
+    proved require kept_signoff
 
     kept_history =
       tx.keeps_rule("every change to a page stays in its history", keeps_history(before, after))
@@ -43,9 +49,29 @@ fn keeps_budget(before: State, after: State) -> Bool {
     and (binding == before.binding or after.fits(binding))
 }
 
+table may_move(from: Stage, to: Stage, is_adviser: Bool) -> Bool {
+  _         | :empty or :draft | _    => true
+  :draft    | :finished        | _    => true
+  :finished | :signed_off      | true => true
+  _         | _                | _    => false
+}
+
+fn keeps_signoff(before: State, after: State, is_adviser: Bool) -> Bool {
+  after.statuses.all_changes(before.statuses, (page, _, _) => {
+    may_move(before.stage(page), after.stage(page), is_adviser)
+  })
+    and after.layouts.all_changes(
+      before.layouts,
+      (page, _, _) => after.stage(page) is :empty | :draft,
+    )
+}
+
 fn keeps_history(before: State, after: State) -> Bool {
   after.history.all_old_rows(before.history, _ => false)
     and after.layouts.all_changes(before.layouts, (page, _, _) => {
+      after.version(page) > before.version(page)
+    })
+    and after.statuses.all_changes(before.statuses, (page, _, _) => {
       after.version(page) > before.version(page)
     })
 }

@@ -41,11 +41,19 @@ pub LayoutIndexes is store.Indexes<Int, Layout> {
   }
 }
 
+pub type Stage = empty | draft | finished | signed_off
+
+// This is kept apart from the Layout, so that changing it doesn't rewrite a page's text and tags.
+pub data Status { stage: Stage = :empty }
+
 // The name is kept too, so that a record still makes sense once its editor has been removed.
 pub data Author is Json { id: Text, name: Text }
 
-pub type Action = laid_out | cleared
-pub data Entry { action: Action, by: Author, at: Moment }
+pub type Action = laid_out | cleared | finished | signed_off | reopened
+pub type Note = Text where it.char_count() <= 1_000, "must be at most 1,000 characters"
+
+// `status` is how the action left the page.
+pub data Entry { action: Action, status: Status, by: Author, at: Moment, note: Note? = none }
 pub data EntryIndexes { author: store.Index<Text> }
 
 pub EntryIndexes is store.Indexes<(Int, Int), Entry> {
@@ -58,6 +66,7 @@ pub type State {
   pub students: store.Table<Text, Student> = store.Table(),
   pub spreads: store.Table<Int, Spread> = store.Table(),
   pub layouts: store.Table<Int, Layout, store.InMemory, LayoutIndexes> = store.Table(),  // by page
+  pub statuses: store.Table<Int, Status> = store.Table(),                                // by page
 
   // By page, and then by the version that the entry gave it.
   pub history: store.Table<(Int, Int), Entry, store.InMemory, EntryIndexes> = store.Table(),
@@ -66,6 +75,15 @@ pub type State {
 pub State is store.Tables
 
 pub const database = saved_state.Database<State>.new()
+
+pub fn State.status(self, page: Int) -> Status {
+  // The rules and the code both call this, so only this claim would notice a mistake in it.
+  claim if @statuses.row(page) is some(status) { result == status } else { result.stage == :empty }
+
+  @statuses.get(page) else Status {}
+}
+
+pub fn State.stage(self, page: Int) -> Stage { @status(page).stage }
 
 // How many times a page has changed. This never goes back, even if the page is cleared.
 pub fn State.version(self, page: Int) -> Int { @history.count_under(page) }

@@ -16,15 +16,28 @@ fn small_book() -> State {
   var state = State { binding: Binding { page_budget: 4, signature_size: 2 } }
   for number in 0..=2 { state.spreads.put(number, Spread { title: "Clubs" }) }
   for id in ["ann", "bo"] { state.students.put(id, Student { name: id }) }
-  for (page, id) in [(1, "ann"), (2, "bo"), (3, "ann")] { state.layouts.put(page, showing([id])) }
+  for (page, id) in [(1, "ann"), (2, "bo"), (3, "ann")] {
+    state.layouts.put(page, showing([id]))
+    state.move(page, :draft)
+  }
+
   state
 }
 
 fn showing(students: [Text]) -> Layout { Layout { content: "", students: copy students } }
 
-fn State.add_entry(edit self, page: Int) {
-  entry = Entry { action: :laid_out, by: Author { id: "eli", name: "Eli" }, at: Moment.epoch() }
+// Sets a page's stage, with the history that the rules ask for.
+fn State.move(edit self, page: Int, stage: Stage) {
+  (status, by) = (Status { stage }, Author { id: "eli", name: "Eli" })
+  entry = Entry { action: :laid_out, status, by, at: Moment.epoch() }
   @history.insert((page, @version(page) + 1), entry)
+  @statuses.put(page, status)
+}
+
+fn small_book_with(page: Int, stage: Stage) -> State {
+  var state = small_book()
+  state.move(page, stage)
+  state
 }
 
 type Setting = budget | roster | editors
@@ -59,13 +72,34 @@ test "nothing lies outside the page budget" {
   expect broken == "nothing lies outside the page budget"
 }
 
-test "every change to a page stays in its history" {
-  var before = small_book()
-  before.add_entry(1)
-  broken = broken_rule(before, adviser_role, state => if each(true, false) {
-    state.layouts.put(1, showing([]))
+const signoff_rule = "a signoff is an adviser's, of a finished page as it stands"
+
+test "only an adviser signs off, and only on a finished page" {
+  (role, stage) = (each(editor_role, adviser_role), each(Stage.empty, :draft, :finished))
+  broken = broken_rule(small_book_with(1, stage), role, state => state.move(1, :signed_off))
+  if role == adviser_role and stage == :finished {
+    expect broken is none
   } else {
-    state.history.remove((1, 1))
+    expect broken == signoff_rule
+  }
+}
+
+test "a page doesn't keep its signoff through an edit" {
+  broken = broken_rule(small_book_with(1, :signed_off), adviser_role, state => {
+    state.layouts.put(1, showing([]))
+    state.move(1, :signed_off)
+  })
+
+  expect broken == signoff_rule
+}
+
+type Lapse = silent_edit | silent_finish | erased_entry
+
+test "every change to a page stays in its history" {
+  broken = broken_rule(small_book(), adviser_role, state => match each(Lapse.all) {
+    :silent_edit => state.layouts.put(1, showing([]))
+    :silent_finish => state.statuses.put(1, Status { stage: :finished })
+    :erased_entry => state.history.remove((1, 1))
   })
 
   expect broken == "every change to a page stays in its history"
