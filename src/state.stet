@@ -85,6 +85,11 @@ pub fn State.status(self, page: Int) -> Status {
 
 pub fn State.stage(self, page: Int) -> Stage { @status(page).stage }
 
+// The pages that are tagged with a student, in order.
+pub fn State.pages_showing(self, student: Str) -> List<Int> {
+  @layouts.all_with_key(it => it.student, student).keys()
+}
+
 // How many times a page has changed. This never goes back, even if the page is cleared.
 pub fn State.version(self, page: Int) -> Int { @history.count_under(page) }
 

@@ -1,19 +1,62 @@
 // The routes for the roster.
+import error
 import json { Json }
-import server/http { Created, Reply, Request, Response }
+import server/http { Created, Reply, Request, Response, SignedIn }
 import server/verbs { Verbs }
 import ./access { Adviser }
-import ./state { database, Name, Student }
+import ./state { database, Name, State, Student }
 import ./students
 
-pub fn add_routes(edit router: http.Router<Text>) { router.write("POST /students", add) }
+pub fn add_routes(edit router: http.Router<Text>) {
+  router.read("GET /students", list)
+  router.read("GET /students/:id", show)
+  router.write("POST /students", add)
+  router.write("PUT /students/:id/name", rename)
+  router.write("DELETE /students/:id", remove)
+}
 
-data StudentView is Json { id: Text, name: Text }
-data Details is Json { name: Name }
+// A list leaves out `pages`.
+data StudentView is Json { id: Text, name: Text, pages: List<Int>? = none }
+data StudentList is Json { students: List<StudentView> }
 
-fn add(adviser: Adviser, request: Request, details: Details) -> Response {
+fn summary(state: State, id: Str) -> StudentView {
+  student = error.found(state.students.get(id))
+  StudentView { id, name: student.name }
+}
+
+fn student_view(state: State, id: Str) -> StudentView {
+  StudentView { ..summary(state, id), pages: state.pages_showing(id) }
+}
+
+fn list(_: SignedIn<Text>, request: Request) -> StudentList {
+  database.read(request, state => StudentList {
+    students: state.students.all().keys().map(id => summary(state, id)),
+  })
+}
+
+fn show(_: SignedIn<Text>, request: Request, id: Str) -> StudentView {
+  database.read(request, state => student_view(state, id))
+}
+
+data Named is Json { name: Name }
+
+fn add(adviser: Adviser, request: Request, named: Named) -> Response {
   database.write(request, adviser, (state, tx) => {
-    id = students.add(edit state, edit tx, Student { name: details.name })
-    Created(StudentView { id, name: details.name }).respond()
+    id = students.add(edit state, edit tx, Student { name: named.name })
+    Created(student_view(state, id)).respond()
+  })
+}
+
+fn rename(adviser: Adviser, request: Request, id: Str, named: Named) -> Response {
+  database.write(request, adviser, (state, tx) => {
+    students.rename(edit state, tx, id, named.name)
+    http.json_of(200, student_view(state, id))
+  })
+}
+
+fn remove(adviser: Adviser, request: Request, id: Str) -> Response {
+  database.write(request, adviser, (state, tx) => {
+    students.remove(edit state, tx, id)
+    http.empty(204)
   })
 }

@@ -1,5 +1,5 @@
 import server/scenarios { anonymous, kill, start }
-import ./desk { adviser, with_server, with_token }
+import ./desk { adviser, new_student, open_desk, put_page, refusal, with_server, with_token }
 
 with scenarios
 
@@ -21,5 +21,32 @@ test "a retry after a crash doesn't add a student twice" {
     kill()
     start([])
     expect client.post("/students", `{"name":"Ann"}`).text_at("id") == id
+  })
+}
+
+test "editors read the roster, and see which pages show a student" {
+  with_server(() => {
+    (editor, ann, bo) = (open_desk(), new_student("An"), new_student("Bo"))
+    expect put_page(editor, 5, [ann, bo]).status() == 200
+    expect put_page(editor, 2, [ann]).status() == 200
+    expect editor.put("/students/{ann}/name", `{"name":"Ann"}`).status() == 403
+    expect adviser().put("/students/{ann}/name", `{"name":"Ann"}`).status() == 200
+
+    roster = editor.get("/students")
+    expect roster.int_at("students.size") == 2 and roster.text_at("students.0.name") == "Ann"
+    expect editor.get("/students/{ann}").json_at("pages") == "[2,5]"
+    expect editor.get("/students/nobody").status() == 404
+  })
+}
+
+test "a student stays on the roster while they're tagged" {
+  with_server(() => {
+    (editor, ann) = (open_desk(), new_student("Ann"))
+    expect put_page(editor, 1, [ann]).status() == 200
+    expect refusal(adviser().delete("/students/{ann}")) == "409 still_tagged"
+    expect put_page(editor, 1, []).status() == 200
+    expect editor.delete("/students/{ann}").status() == 403
+    expect adviser().delete("/students/{ann}").status() == 204
+    expect editor.get("/students").int_at("students.size") == 0
   })
 }

@@ -2,7 +2,7 @@
 import error
 import server/saved_state { Tx }
 import ./access
-import ./state { State, Student }
+import ./state { Name, State, Student }
 
 const max_students = 5_000
 
@@ -16,4 +16,20 @@ pub fn add(edit state: State, edit tx: Tx, take student: Student) -> Text {
   id = tx.new_id()
   state.students.insert(id, student)
   id
+}
+
+pub fn rename(edit state: State, tx: Tx, id: Str, name: Name) {
+  access.check_adviser(tx)
+  if not state.students.update(id, student => { student.name = name }) { fail error.not_found() }
+}
+
+// A student who is still pictured has to stay, or their consent could never be withdrawn.
+pub fn remove(edit state: State, tx: Tx, id: Str) {
+  access.check_adviser(tx)
+  _ = error.found(state.students.get(id))
+  if not state.pages_showing(id).is_empty() {
+    fail error.conflict("The student is still tagged on a page.", code: "still_tagged")
+  }
+
+  state.students.remove(id)
 }
