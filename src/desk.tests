@@ -66,3 +66,14 @@ pub fn approve(editor: TestClient, page: Int, students: [Text]) {
 }
 
 pub fn stage_of(page: Int) -> Text { adviser().get("/pages/{page}").text_at("stage") }
+
+// The stages of the book's eight pages, separated by spaces.
+pub fn stages() -> Text { List.filled_by(8, i => stage_of(i + 1)).join(" ") }
+
+pub fn put_consent(client: TestClient, student: Str, granted: Bool) -> Reply {
+  client.put("/students/{student}/consent", json.object().put("granted", granted).finish())
+}
+
+pub fn consenting_student(name: Str) -> Text {
+  put_consent(adviser(), new_student(name), true).text_at("id")
+}

@@ -2,7 +2,7 @@
 import error
 import server/saved_state { Tx }
 import ./access { adviser_role }
-import ./state { Action, Entry, Note, State, Status }
+import ./state { Action, Entry, Note, Stage, State, Status }
 
 // History is kept for good, so this stops one editor from filling the server.
 const max_changes_per_editor = 100_000
@@ -24,16 +24,18 @@ pub fn check_quota(state: State, tx: Tx) {
   }
 }
 
-// Gives a page its new status and its next version. Every change to a page ends with this.
+// Gives a page its new stage and its next version. Every change to a page ends with this.
 pub fn record(
   edit state: State,
   tx: Tx,
   page: Int,
   action: Action,
-  status: Status,
+  stage: Stage,
   take note: Note? = none,
+  take student: Text? = none,
 ) {
-  entry = Entry { action, status, by: access.author(state, tx), at: tx.now, note }
-  state.history.insert((page, state.version(page) + 1), entry)
+  status = Status { stage, version: state.version(page) + 1 }
+  entry = Entry { action, stage, by: access.author(state, tx), at: tx.now, note, student }
+  state.history.insert((page, status.version), entry)
   state.statuses.put(page, status)
 }

@@ -5,7 +5,9 @@ import server/http { Request, Response, SignedIn }
 import server/verbs { Verbs }
 import ./access { Adviser }
 import ./pages
-import ./state { Action, Author, Content, database, Entry, Layout, Note, Stage, State, Tags }
+import ./state {
+  Action, Author, Consent, Content, database, Entry, Layout, Note, Stage, State, Tags,
+}
 
 pub fn add_routes(edit router: http.Router<Text>) {
   router.read("GET /pages/:number", show)
@@ -17,7 +19,7 @@ pub fn add_routes(edit router: http.Router<Text>) {
   router.write("POST /pages/:number/reopen", reopen)
 }
 
-data TagView is Json { id: Text, name: Text }
+data TagView is Json { id: Text, name: Text, consent: Consent }
 
 data PageView is Json {
   number: Int,
@@ -40,7 +42,7 @@ fn page_view(state: State, number: Int) -> PageView {
     content: layout.content,
     students: layout.students.map(id => {
       student = state.students.get(id) else panic("a tagged student stays on the roster")
-      TagView { id, name: student.name }
+      TagView { id, name: student.name, consent: student.consent }
     }),
   }
 }
@@ -56,6 +58,7 @@ data EntryView is Json {
   by: Author,
   at: Moment,
   note: Text?,
+  student: Text?,
 }
 
 data HistoryView is Json { entries: List<EntryView>, next: Text? }
@@ -69,8 +72,8 @@ fn show_history(_: SignedIn<Text>, request: Request, number: Int, cursor: Cursor
     if not state.binding.has_page(number) and state.version(number) == 0 { fail error.not_found() }
     entries = state.history.all().under(number).reversed()
     found = entries.page(cursor.from, entries_per_reply, ((_, version), entry) => {
-      Entry { action, status, by, at, note } = entry
-      EntryView { version, action, stage: status.stage, by, at, note }
+      Entry { action, stage, by, at, note, student } = entry
+      EntryView { version, action, stage, by, at, note, student }
     })
 
     HistoryView { entries: found.items, next: found.next }

@@ -3,7 +3,7 @@ import error
 import server/saved_state { Tx }
 import ./access
 import ./history
-import ./state { Layout, Note, State, Status }
+import ./state { Layout, Note, State }
 
 // Replaces what's on a page. That makes it a draft again, so a signoff never outlasts an edit.
 pub fn lay_out(edit state: State, tx: Tx, page: Int, version: Int, take layout: Layout) {
@@ -22,7 +22,7 @@ pub fn lay_out(edit state: State, tx: Tx, page: Int, version: Int, take layout: 
   history.check_version(state, page, version)
   history.check_quota(state, tx)
   state.layouts.put(page, layout)
-  history.record(edit state, tx, page, :laid_out, Status { stage: :draft })
+  history.record(edit state, tx, page, :laid_out, :draft)
 }
 
 pub fn clear(edit state: State, tx: Tx, page: Int, version: Int) {
@@ -30,18 +30,22 @@ pub fn clear(edit state: State, tx: Tx, page: Int, version: Int) {
   history.check_version(state, page, version)
   history.check_quota(state, tx)
   state.layouts.remove(page)
-  history.record(edit state, tx, page, :cleared, Status { stage: :empty })
+  history.record(edit state, tx, page, :cleared, :empty)
 }
 
 pub fn finish(edit state: State, tx: Tx, page: Int, version: Int) {
-  _ = error.found(state.layouts.get(page))
+  layout = error.found(state.layouts.get(page))
   history.check_version(state, page, version)
   if state.stage(page) != :draft {
     fail error.conflict("The page is already finished.", code: "already_finished")
   }
 
+  if not layout.students.all(id => state.consents(id)) {
+    fail error.conflict("The page shows a student who doesn't consent.", code: "no_consent")
+  }
+
   history.check_quota(state, tx)
-  history.record(edit state, tx, page, :finished, Status { stage: :finished })
+  history.record(edit state, tx, page, :finished, :finished)
 }
 
 pub fn sign_off(edit state: State, tx: Tx, page: Int, version: Int, take note: Note?) {
@@ -54,7 +58,7 @@ pub fn sign_off(edit state: State, tx: Tx, page: Int, version: Int, take note: N
     fail error.conflict("The page isn't waiting for a signoff.", code: "not_awaiting_signoff")
   }
 
-  history.record(edit state, tx, page, :signed_off, Status { stage: :signed_off }, note)
+  history.record(edit state, tx, page, :signed_off, :signed_off, note)
 }
 
 // Sends a page back to its editors.
@@ -66,5 +70,5 @@ pub fn reopen(edit state: State, tx: Tx, page: Int, version: Int, take note: Not
     fail error.conflict("The page is already open.", code: "already_open")
   }
 
-  history.record(edit state, tx, page, :reopened, Status { stage: :draft }, note)
+  history.record(edit state, tx, page, :reopened, :draft, note)
 }

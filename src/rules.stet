@@ -32,11 +32,33 @@ pub State is saved_state.Stored {
     )
     proved require kept_signoff
 
+    kept_consent = tx.keeps_rule(
+      "only a draft shows a student who doesn't consent",
+      keeps_consent(before, after),
+    )
+    proved require kept_consent
+
     kept_history =
       tx.keeps_rule("every change to a page stays in its history", keeps_history(before, after))
     proved require kept_history
+
+    // Those only look at the rows that changed. This is about the whole book, and never runs.
+    if not tx.skips_proof {
+      proved require if before.is_sound() { after.is_sound() }
+    }
   }
 }
+
+// Whoever is pictured on a page that has left its editors' hands consents to it.
+spec fn State.is_sound(self) -> Bool {
+  every page: Int {
+    every student: Text {
+      if @shows(page, student) and @stage(page) != :draft { @consents(student) }
+    }
+  }
+}
+
+pub proof fn new_state_is_sound() { claim State {}.is_sound() }
 
 fn keeps_budget(before: State, after: State) -> Bool {
   binding = after.binding
@@ -66,12 +88,27 @@ fn keeps_signoff(before: State, after: State, is_adviser: Bool) -> Bool {
     )
 }
 
+fn keeps_consent(before: State, after: State) -> Bool {
+  after.statuses.all_changes(before.statuses, (page, _, _) => {
+    after.stage(page) != :finished
+      or (after.layouts.get(page) is some(layout) and layout.students.all(id => after.consents(id)))
+  })
+    and after.students.all_changes(before.students, (id, _, _) => {
+      has_lost_consent = before.consents(id) and not after.consents(id)
+      not has_lost_consent or after.pages_showing(id).all(page => after.stage(page) == :draft)
+    })
+}
+
 fn keeps_history(before: State, after: State) -> Bool {
   after.history.all_old_rows(before.history, _ => false)
-    and after.layouts.all_changes(before.layouts, (page, _, _) => {
-      after.version(page) > before.version(page)
-    })
-    and after.statuses.all_changes(before.statuses, (page, _, _) => {
-      after.version(page) > before.version(page)
-    })
+    and after.layouts.all_changes(before.layouts, (page, _, _) => is_recorded(before, after, page))
+    and after.statuses.all_changes(
+      before.statuses,
+      (page, _, _) => is_recorded(before, after, page),
+    )
+}
+
+fn is_recorded(before: State, after: State, page: Int) -> Bool {
+  version = after.version(page)
+  version > before.version(page) and after.history.get((page, version))?.stage == after.stage(page)
 }

@@ -11,7 +11,13 @@ import ./binding { Binding }
 pub type Name = Text
   where not it.is_blank() and it.char_count() <= 200, "must be 1 to 200 characters"
 
-pub data Student { name: Name }
+// The name is kept too, so that a record still makes sense once its editor has been removed.
+pub data Author is Json { id: Text, name: Text }
+
+// `withdrawn` also stands for consent that was refused from the start.
+pub type Consent = pending | granted | withdrawn
+pub data Recorded is Json { by: Author, at: Moment }
+pub data Student { name: Name, consent: Consent = :pending, consent_recorded: Recorded? = none }
 
 pub data Editor { name: Name, token_hash: Text }
 pub data EditorIndexes { token_hash: store.Index<Text> }
@@ -44,16 +50,22 @@ pub LayoutIndexes is store.Indexes<Int, Layout> {
 pub type Stage = empty | draft | finished | signed_off
 
 // This is kept apart from the Layout, so that changing it doesn't rewrite a page's text and tags.
-pub data Status { stage: Stage = :empty }
+// `version` counts the page's changes, and never goes back, even if the page is cleared.
+pub data Status { stage: Stage = :empty, version: Int = 0 }
 
-// The name is kept too, so that a record still makes sense once its editor has been removed.
-pub data Author is Json { id: Text, name: Text }
-
-pub type Action = laid_out | cleared | finished | signed_off | reopened
+pub type Action = laid_out | cleared | finished | signed_off | reopened | consent_withdrawn
 pub type Note = Text where it.char_count() <= 1_000, "must be at most 1,000 characters"
 
-// `status` is how the action left the page.
-pub data Entry { action: Action, status: Status, by: Author, at: Moment, note: Note? = none }
+// `stage` is where the action left the page, and `student` is whose consent was withdrawn.
+pub data Entry {
+  action: Action,
+  stage: Stage,
+  by: Author,
+  at: Moment,
+  note: Note? = none,
+  student: Text? = none,
+}
+
 pub data EntryIndexes { author: store.Index<Text> }
 
 pub EntryIndexes is store.Indexes<(Int, Int), Entry> {
@@ -84,14 +96,24 @@ pub fn State.status(self, page: Int) -> Status {
 }
 
 pub fn State.stage(self, page: Int) -> Stage { @status(page).stage }
+pub fn State.version(self, page: Int) -> Int { @status(page).version }
+
+pub fn State.consents(self, student: Str) -> Bool {
+  claim result == (@students.row(student) is some(row) and row.consent == :granted)
+
+  @students.get(student)?.consent == :granted
+}
+
+pub spec fn State.shows(self, page: Int, student: Str) -> Bool {
+  @layouts.row(page) is some(layout) and layout.students.has(student)
+}
 
 // The pages that are tagged with a student, in order.
 pub fn State.pages_showing(self, student: Str) -> List<Int> {
+  claim every page: Int { result.has(page) == @shows(page, student) }
+
   @layouts.all_with_key(it => it.student, student).keys()
 }
-
-// How many times a page has changed. This never goes back, even if the page is cleared.
-pub fn State.version(self, page: Int) -> Int { @history.count_under(page) }
 
 // Whether all that has been started is within the budget of `binding`.
 pub fn State.fits(self, binding: Binding) -> Bool {

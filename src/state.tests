@@ -15,7 +15,10 @@ fn broken_rule(before: State, role: Int, make_edit: fn(edit State)) -> Text? {
 fn small_book() -> State {
   var state = State { binding: Binding { page_budget: 4, signature_size: 2 } }
   for number in 0..=2 { state.spreads.put(number, Spread { title: "Clubs" }) }
-  for id in ["ann", "bo"] { state.students.put(id, Student { name: id }) }
+  for id in ["ann", "bo"] {
+    state.students.put(id, Student { name: id, consent: :granted })
+  }
+
   for (page, id) in [(1, "ann"), (2, "bo"), (3, "ann")] {
     state.layouts.put(page, showing([id]))
     state.move(page, :draft)
@@ -28,10 +31,10 @@ fn showing(students: [Text]) -> Layout { Layout { content: "", students: copy st
 
 // Sets a page's stage, with the history that the rules ask for.
 fn State.move(edit self, page: Int, stage: Stage) {
-  (status, by) = (Status { stage }, Author { id: "eli", name: "Eli" })
-  entry = Entry { action: :laid_out, status, by, at: Moment.epoch() }
-  @history.insert((page, @version(page) + 1), entry)
-  @statuses.put(page, status)
+  (version, by) = (@version(page) + 1, Author { id: "eli", name: "Eli" })
+  entry = Entry { action: :laid_out, stage, by, at: Moment.epoch() }
+  @history.insert((page, version), entry)
+  @statuses.put(page, Status { stage, version })
 }
 
 fn small_book_with(page: Int, stage: Stage) -> State {
@@ -93,12 +96,29 @@ test "a page doesn't keep its signoff through an edit" {
   expect broken == signoff_rule
 }
 
+const consent_rule = "only a draft shows a student who doesn't consent"
+
+test "a page isn't finished without consent" {
+  var before = small_book()
+  before.students.put("ann", Student { name: "Ann", consent: each(Consent.pending, :withdrawn) })
+  expect broken_rule(before, editor_role, state => state.move(1, :finished)) == consent_rule
+}
+
+test "a withdrawal leaves no page closed" {
+  before = small_book_with(3, each(Stage.finished, :signed_off))
+  broken = broken_rule(before, adviser_role, state => {
+    state.students.put("ann", Student { name: "Ann", consent: :withdrawn })
+  })
+
+  expect broken == consent_rule
+}
+
 type Lapse = silent_edit | silent_finish | erased_entry
 
 test "every change to a page stays in its history" {
   broken = broken_rule(small_book(), adviser_role, state => match each(Lapse.all) {
     :silent_edit => state.layouts.put(1, showing([]))
-    :silent_finish => state.statuses.put(1, Status { stage: :finished })
+    :silent_finish => state.statuses.put(1, Status { stage: :finished, version: 2 })
     :erased_entry => state.history.remove((1, 1))
   })
 

@@ -4,7 +4,8 @@ import json { Json }
 import server/http { Created, Reply, Request, Response, SignedIn }
 import server/verbs { Verbs }
 import ./access { Adviser }
-import ./state { database, Name, State, Student }
+import ./consent
+import ./state { Consent, database, Name, Recorded, State, Student }
 import ./students
 
 pub fn add_routes(edit router: http.Router<Text>) {
@@ -12,16 +13,29 @@ pub fn add_routes(edit router: http.Router<Text>) {
   router.read("GET /students/:id", show)
   router.write("POST /students", add)
   router.write("PUT /students/:id/name", rename)
+  router.write("PUT /students/:id/consent", set_consent)
   router.write("DELETE /students/:id", remove)
 }
 
 // A list leaves out `pages`.
-data StudentView is Json { id: Text, name: Text, pages: List<Int>? = none }
+data StudentView is Json {
+  id: Text,
+  name: Text,
+  consent: Consent,
+  consent_recorded: Recorded?,
+  pages: List<Int>? = none,
+}
+
 data StudentList is Json { students: List<StudentView> }
 
 fn summary(state: State, id: Str) -> StudentView {
   student = error.found(state.students.get(id))
-  StudentView { id, name: student.name }
+  StudentView {
+    id,
+    name: student.name,
+    consent: student.consent,
+    consent_recorded: student.consent_recorded,
+  }
 }
 
 fn student_view(state: State, id: Str) -> StudentView {
@@ -50,6 +64,20 @@ fn add(adviser: Adviser, request: Request, named: Named) -> Response {
 fn rename(adviser: Adviser, request: Request, id: Str, named: Named) -> Response {
   database.write(request, adviser, (state, tx) => {
     students.rename(edit state, tx, id, named.name)
+    http.json_of(200, student_view(state, id))
+  })
+}
+
+data Decision is Json { granted: Bool }
+
+fn set_consent(adviser: Adviser, request: Request, id: Str, decision: Decision) -> Response {
+  database.write(request, adviser, (state, tx) => {
+    if decision.granted {
+      consent.grant(edit state, tx, id)
+    } else {
+      consent.withdraw(edit state, tx, id)
+    }
+
     http.json_of(200, student_view(state, id))
   })
 }

@@ -1,0 +1,47 @@
+// Recording portrait consent, and what withdrawing it does to the book.
+import error
+import server/saved_state { Tx }
+import ./access
+import ./history
+import ./state { Consent, Recorded, State }
+
+pub fn grant(edit state: State, tx: Tx, id: Str) {
+  claim if succeeds { state.consents(id) }
+  claim identical(state.statuses, (old state).statuses)
+
+  access.check_adviser(tx)
+  student = error.found(state.students.get(id))
+  if student.consent != :granted { record(edit state, tx, id, :granted) }
+}
+
+pub fn withdraw(edit state: State, tx: Tx, id: Str) {
+  // An adviser's withdrawal is never refused.
+  claim succeeds == (tx.role >= access.adviser_role and (old state).students.has(id))
+  claim if succeeds { not state.consents(id) }
+
+  // Every page that shows the student reopens, and no others do.
+  claim if succeeds and (old state).consents(id) {
+    every page: Int {
+      if (old state).shows(page, id) { state.stage(page) == :draft }
+    }
+  }
+
+  claim every page: Int {
+    if not (old state).shows(page, id) { state.status(page) == (old state).status(page) }
+  }
+
+  access.check_adviser(tx)
+  student = error.found(state.students.get(id))
+  if student.consent == :withdrawn { return }
+  record(edit state, tx, id, :withdrawn)
+  for page in state.pages_showing(id) {
+    history.record(edit state, tx, page, :consent_withdrawn, :draft, student: id)
+  }
+}
+
+fn record(edit state: State, tx: Tx, id: Str, consent: Consent) {
+  var student = state.students.get(id) else panic("the caller has just found the student")
+  student.consent = consent
+  student.consent_recorded = Recorded { by: access.author(state, tx), at: tx.now }
+  state.students.put(id, student)
+}

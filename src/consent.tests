@@ -1,0 +1,66 @@
+import tasks
+import server/scenarios
+import ./desk {
+  act, adviser, approve, consenting_student, new_student, open_desk, put_consent, put_page, refusal,
+  stage_of, stages, with_server,
+}
+
+with scenarios
+
+test "a page can't be finished until an adviser has recorded consent for everyone on it" {
+  with_server(() => {
+    (editor, ann, bo) = (open_desk(), consenting_student("Ann"), new_student("Bo"))
+    expect put_page(editor, 1, [ann, bo]).text_at("students.1.consent") == "pending"
+    expect refusal(act(editor, 1, "finish")) == "409 no_consent"
+    expect put_consent(editor, bo, true).status() == 403
+    expect put_consent(adviser(), bo, false).text_at("consent") == "withdrawn"
+    expect refusal(act(editor, 1, "finish")) == "409 no_consent"
+    expect put_consent(adviser(), bo, true).text_at("consent_recorded.by.name") == "rivera"
+    expect act(editor, 1, "finish").status() == 200
+    expect put_consent(adviser(), "nobody", false).status() == 404
+  })
+}
+
+test "a withdrawal reopens every page that shows the student, and not even the facing ones" {
+  with_server(() => {
+    (editor, ann, bo) = (open_desk(), consenting_student("Ann"), consenting_student("Bo"))
+    approve(editor, 1, [ann])  // Ann is then taken off this page.
+    approve(editor, 1, [])
+    approve(editor, 2, [ann, bo])
+    approve(editor, 3, [bo])
+    for (page, student) in [(4, bo), (5, ann), (6, ann)] {
+      expect put_page(editor, page, [student]).status() == 200
+    }
+
+    for page in [4, 5] { expect act(editor, page, "finish").status() == 200 }
+
+    // Sending it twice does no more than sending it once.
+    for _ in 0..2 {
+      expect put_consent(adviser(), ann, false).json_at("pages") == "[2,5,6]"
+    }
+
+    expect stages() == "signed_off draft signed_off finished draft draft empty empty"
+    latest = editor.get("/pages/2/history")
+    expect latest.text_at("entries.0.action") == "consent_withdrawn"
+    expect latest.text_at("entries.0.student") == ann and latest.int_at("entries.0.version") == 4
+
+    // Granting it again brings back no signoff.
+    expect put_consent(adviser(), ann, true).status() == 200 and stage_of(2) == "draft"
+  })
+}
+
+test "a withdrawal that races a signoff leaves the page open" {
+  with_server(() => {
+    (editor, ann) = (open_desk(), consenting_student("Ann"))
+    expect put_page(editor, 1, [ann]).status() == 200 and act(editor, 1, "finish").status() == 200
+    _ = simulate(only: [], () => tasks.map_index(2, i => {
+      if i == 0 {
+        act(adviser(), 1, "signoff", version: 2)
+      } else {
+        put_consent(adviser(), ann, false)
+      }
+    }))
+
+    expect stage_of(1) == "draft"
+  })
+}
