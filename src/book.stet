@@ -1,17 +1,18 @@
-// The book's plan: its page budget, and the spreads within that.
+// The book's plan: its settings, and the spreads within its page budget.
 import error
 import server/saved_state { Tx }
 import ./access
 import ./binding { Binding }
-import ./state { Spread, State }
+import ./state { Minimum, Spread, State }
 
-pub fn set_binding(edit state: State, tx: Tx, binding: Binding) {
+pub fn configure(edit state: State, tx: Tx, binding: Binding, minimum: Minimum) {
   access.check_adviser(tx)
   if not state.fits(binding) {
     fail error.conflict("Remove what's past the new budget first.", code: "budget_too_small")
   }
 
   state.binding = binding
+  state.minimum = minimum
 }
 
 // Starts a spread, or gives it a new title.

@@ -6,7 +6,7 @@ import server/verbs { Verbs }
 import ./access { Adviser }
 import ./binding { Binding, PageBudget, SignatureSize }
 import ./book
-import ./state { database, Name, Spread, State }
+import ./state { database, Minimum, Name, Spread, State }
 
 pub fn add_routes(edit router: http.Router<Text>) {
   router.read("GET /book", show_settings)
@@ -17,17 +17,18 @@ pub fn add_routes(edit router: http.Router<Text>) {
   router.write("DELETE /spreads/:number", remove_spread)
 }
 
-data Settings is Json { page_budget: PageBudget, signature_size: SignatureSize }
+data Settings is Json { page_budget: PageBudget, signature_size: SignatureSize, minimum: Minimum }
 
 fn show_settings(_: SignedIn<Text>, request: Request) -> Settings {
   database.read(request, state => Settings {
     page_budget: state.binding.page_budget,
     signature_size: state.binding.signature_size,
+    minimum: state.minimum,
   })
 }
 
 fn put_settings(adviser: Adviser, request: Request, settings: Settings) -> Response {
-  Settings { page_budget, signature_size } = settings
+  Settings { page_budget, signature_size, minimum } = settings
   if page_budget % signature_size != 0 {
     fail error.bad_request(
       "The budget has to be a whole number of signatures.",
@@ -36,7 +37,7 @@ fn put_settings(adviser: Adviser, request: Request, settings: Settings) -> Respo
   }
 
   database.write(request, adviser, (state, tx) => {
-    book.set_binding(edit state, tx, Binding { page_budget, signature_size })
+    book.configure(edit state, tx, Binding { page_budget, signature_size }, minimum)
     http.json_of(200, settings)
   })
 }

@@ -22,9 +22,14 @@ fn named(name: Str) -> Text { json.object().put("name", name).finish() }
 // The status and the code of a refusal, as in "409 over_budget".
 pub fn refusal(reply: Reply) -> Text { "{reply.status()} {reply.text_at("error")}" }
 
-pub fn set_book(client: TestClient, page_budget: Int, signature_size: Int) -> Reply {
+pub fn set_book(
+  client: TestClient,
+  page_budget: Int,
+  signature_size: Int,
+  minimum: Int = 0,
+) -> Reply {
   settings = json.object().put("page_budget", page_budget).put("signature_size", signature_size)
-  client.put("/book", settings.finish())
+  client.put("/book", settings.put("minimum", minimum).finish())
 }
 
 pub fn start_spread(client: TestClient, number: Int) -> Reply {

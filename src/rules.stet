@@ -12,12 +12,13 @@ pub State is saved_state.Stored {
 
   fn rules(before: State, after: State, edit tx: Tx) {
     // A new table won't compile until it's listed here.
-    State { binding, editors, students, spreads: _, layouts: _, statuses: _, history: _ } = after
+    State { binding, minimum, editors, students, spreads: _, layouts: _, statuses: _, history: _ } =
+      after
     is_adviser = tx.role >= adviser_role
 
     kept_settings = tx.keeps_rule(
       "only an adviser changes the settings, the roster or the editors",
-      (is_adviser or binding == before.binding)
+      (is_adviser or (binding == before.binding and minimum == before.minimum))
         and students.all_changes(before.students, (_, _, _) => is_adviser)
         and editors.all_changes(before.editors, (_, _, _) => is_adviser),
     )

@@ -17,7 +17,16 @@ pub data Author is Json { id: Text, name: Text }
 // `withdrawn` also stands for consent that was refused from the start.
 pub type Consent = pending | granted | withdrawn
 pub data Recorded is Json { by: Author, at: Moment }
-pub data Student { name: Name, consent: Consent = :pending, consent_recorded: Recorded? = none }
+
+// How many pages a student has to appear on.
+pub type Minimum = Int where 0 <= it <= 1_000
+
+pub data Student {
+  name: Name,
+  consent: Consent = :pending,
+  consent_recorded: Recorded? = none,
+  own_minimum: Minimum? = none,  // This replaces the book's.
+}
 
 pub data Editor { name: Name, token_hash: Text }
 pub data EditorIndexes { token_hash: store.Index<Text> }
@@ -74,6 +83,7 @@ pub EntryIndexes is store.Indexes<(Int, Int), Entry> {
 
 pub type State {
   pub binding: Binding = Binding {},
+  pub minimum: Minimum = 0,
   pub editors: store.Table<Text, Editor, store.InMemory, EditorIndexes> = store.Table(),
   pub students: store.Table<Text, Student> = store.Table(),
   pub spreads: store.Table<Int, Spread> = store.Table(),

@@ -43,12 +43,13 @@ fn small_book_with(page: Int, stage: Stage) -> State {
   state
 }
 
-type Setting = budget | roster | editors
+type Setting = budget | minimum | roster | editors
 
 test "only an adviser changes the settings, the roster or the editors" {
   (role, setting) = (each(editor_role, adviser_role), each(Setting.all))
   broken = broken_rule(small_book(), role, state => match setting {
     :budget => state.binding = Binding { page_budget: 6, signature_size: 2 }
+    :minimum => state.minimum = 2
     :roster => state.students.put("cy", Student { name: "Cy" })
     :editors => state.editors.put("eli", Editor { name: "Eli", token_hash: "" })
   })

@@ -5,7 +5,8 @@ import server/http { Created, Reply, Request, Response, SignedIn }
 import server/verbs { Verbs }
 import ./access { Adviser }
 import ./consent
-import ./state { Consent, database, Name, Recorded, State, Student }
+import ./coverage { Shortfall }
+import ./state { Consent, database, Minimum, Name, Recorded, State, Student }
 import ./students
 
 pub fn add_routes(edit router: http.Router<Text>) {
@@ -14,7 +15,10 @@ pub fn add_routes(edit router: http.Router<Text>) {
   router.write("POST /students", add)
   router.write("PUT /students/:id/name", rename)
   router.write("PUT /students/:id/consent", set_consent)
+  router.write("PUT /students/:id/minimum", set_minimum)
+  router.write("DELETE /students/:id/minimum", clear_minimum)
   router.write("DELETE /students/:id", remove)
+  router.read("GET /coverage", show_coverage)
 }
 
 // A list leaves out `pages`.
@@ -23,6 +27,8 @@ data StudentView is Json {
   name: Text,
   consent: Consent,
   consent_recorded: Recorded?,
+  minimum: Int,
+  appearances: Int,
   pages: List<Int>? = none,
 }
 
@@ -35,6 +41,8 @@ fn summary(state: State, id: Str) -> StudentView {
     name: student.name,
     consent: student.consent,
     consent_recorded: student.consent_recorded,
+    minimum: coverage.minimum_for(state, student),
+    appearances: coverage.appearances(state, id),
   }
 }
 
@@ -82,9 +90,31 @@ fn set_consent(adviser: Adviser, request: Request, id: Str, decision: Decision) 
   })
 }
 
+data OwnMinimum is Json { minimum: Minimum }
+
+fn set_minimum(adviser: Adviser, request: Request, id: Str, own: OwnMinimum) -> Response {
+  database.write(request, adviser, (state, tx) => {
+    students.set_minimum(edit state, tx, id, own.minimum)
+    http.json_of(200, student_view(state, id))
+  })
+}
+
+fn clear_minimum(adviser: Adviser, request: Request, id: Str) -> Response {
+  database.write(request, adviser, (state, tx) => {
+    students.set_minimum(edit state, tx, id, none)
+    http.json_of(200, student_view(state, id))
+  })
+}
+
 fn remove(adviser: Adviser, request: Request, id: Str) -> Response {
   database.write(request, adviser, (state, tx) => {
     students.remove(edit state, tx, id)
     http.empty(204)
   })
+}
+
+data CoverageView is Json { short: List<Shortfall> }
+
+fn show_coverage(_: SignedIn<Text>, request: Request) -> CoverageView {
+  database.read(request, state => CoverageView { short: coverage.shortfalls(state) })
 }

@@ -2,7 +2,7 @@
 import error
 import server/saved_state { Tx }
 import ./access
-import ./state { Name, State, Student }
+import ./state { Minimum, Name, State, Student }
 
 const max_students = 5_000
 
@@ -21,6 +21,14 @@ pub fn add(edit state: State, edit tx: Tx, take student: Student) -> Text {
 pub fn rename(edit state: State, tx: Tx, id: Str, name: Name) {
   access.check_adviser(tx)
   if not state.students.update(id, student => { student.name = name }) { fail error.not_found() }
+}
+
+// With none, the book's minimum applies.
+pub fn set_minimum(edit state: State, tx: Tx, id: Str, minimum: Minimum?) {
+  access.check_adviser(tx)
+  if not state.students.update(id, student => { student.own_minimum = minimum }) {
+    fail error.not_found()
+  }
 }
 
 // A student who is still pictured has to stay, or their consent could never be withdrawn.
