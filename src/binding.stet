@@ -27,6 +27,27 @@ pub fn Binding.pages_of_spread(self, spread: Int) -> List<Int> {
 pub fn Binding.signature_count(self) -> Int { @page_budget / @signature_size }
 
 // Signatures are numbered from 1.
+pub fn Binding.has_signature(self, signature: Int) -> Bool { 1 <= signature <= @signature_count() }
+
+pub spec fn Binding.is_in_signature(self, page: Int, signature: Int) -> Bool {
+  (signature - 1) * @signature_size < page <= signature * @signature_size
+}
+
+pub fn Binding.pages_of_signature(self, signature: Int) -> List<Int> {
+  require @has_signature(signature)
+  claim every page: Int { result.has(page) == @is_in_signature(page, signature) }
+
+  var pages = List<Int>()
+  first = (signature - 1) * @signature_size + 1
+  for page in first..first + @signature_size {
+    invariant every other: Int { pages.has(other) == (first <= other < page) }
+
+    pages.push(page)
+  }
+
+  pages
+}
+
 pub fn Binding.signature_of(self, page: Int) -> Int {
   require @has_page(page)
 
@@ -45,5 +66,6 @@ test "the first and last pages stand alone, and the middle spread straddles two 
   spreads = [0, 1, 2, 3, 4]
   expect spreads.map(n => binding.pages_of_spread(n)) == [[1], [2, 3], [4, 5], [6, 7], [8]]
   expect spreads.map(n => binding.signatures_of_spread(n)) == [[1], [1], [1, 2], [2], [2]]
+  expect binding.pages_of_signature(2) == [5, 6, 7, 8]
   expect not binding.has_spread(each(-1, 5))
 }

@@ -7,6 +7,10 @@ import ./state { Minimum, Spread, State }
 
 pub fn configure(edit state: State, tx: Tx, binding: Binding, minimum: Minimum) {
   access.check_adviser(tx)
+  if binding.signature_size != state.binding.signature_size and state.is_printing() {
+    fail error.conflict("A signature of the old size has been released.", code: "printing_started")
+  }
+
   if not state.fits(binding) {
     fail error.conflict("Remove what's past the new budget first.", code: "budget_too_small")
   }

@@ -6,6 +6,7 @@ import server/verbs { Verbs }
 import ./access { Adviser }
 import ./binding { Binding, PageBudget, SignatureSize }
 import ./book
+import ./page_routes { page_summary, PageSummary }
 import ./state { database, Minimum, Name, Spread, State }
 
 pub fn add_routes(edit router: http.Router<Text>) {
@@ -42,7 +43,13 @@ fn put_settings(adviser: Adviser, request: Request, settings: Settings) -> Respo
   })
 }
 
-data SpreadView is Json { number: Int, title: Text, signatures: List<Int>, pages: List<Int> }
+data SpreadView is Json {
+  number: Int,
+  title: Text,
+  signatures: List<Int>,
+  pages: List<PageSummary>,
+}
+
 data SpreadList is Json { spreads: List<SpreadView> }
 
 fn spread_view(state: State, number: Int) -> SpreadView {
@@ -51,7 +58,7 @@ fn spread_view(state: State, number: Int) -> SpreadView {
     number,
     title: spread.title,
     signatures: state.binding.signatures_of_spread(number),
-    pages: state.binding.pages_of_spread(number),
+    pages: state.binding.pages_of_spread(number).map(page => page_summary(state, page)),
   }
 }
 

@@ -82,3 +82,7 @@ pub fn put_consent(client: TestClient, student: Str, granted: Bool) -> Reply {
 pub fn consenting_student(name: Str) -> Text {
   put_consent(adviser(), new_student(name), true).text_at("id")
 }
+
+pub fn send_release(client: TestClient, signature: Int) -> Reply {
+  client.post("/signatures/{signature}/release", "")
+}

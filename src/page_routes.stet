@@ -19,6 +19,14 @@ pub fn add_routes(edit router: http.Router<Text>) {
   router.write("POST /pages/:number/reopen", reopen)
 }
 
+// A page as it's shown in a spread or a signature.
+pub data PageSummary is Json { number: Int, version: Int, stage: Stage }
+
+pub fn page_summary(state: State, number: Int) -> PageSummary {
+  status = state.status(number)
+  PageSummary { number, version: status.version, stage: status.stage }
+}
+
 data TagView is Json { id: Text, name: Text, consent: Consent }
 
 data PageView is Json {

@@ -19,18 +19,25 @@ pub fn lay_out(edit state: State, tx: Tx, page: Int, version: Int, take layout: 
     fail error.conflict("A tagged student isn't on the roster.", code: "unknown_student")
   }
 
-  history.check_version(state, page, version)
-  history.check_quota(state, tx)
+  check_may_edit(state, tx, page, version)
   state.layouts.put(page, layout)
   history.record(edit state, tx, page, :laid_out, :draft)
 }
 
 pub fn clear(edit state: State, tx: Tx, page: Int, version: Int) {
   _ = error.found(state.layouts.get(page))
-  history.check_version(state, page, version)
-  history.check_quota(state, tx)
+  check_may_edit(state, tx, page, version)
   state.layouts.remove(page)
   history.record(edit state, tx, page, :cleared, :empty)
+}
+
+fn check_may_edit(state: State, tx: Tx, page: Int, version: Int) {
+  if state.stage(page) == :released {
+    fail error.conflict("The page is at the printer.", code: "page_released")
+  }
+
+  history.check_version(state, page, version)
+  history.check_quota(state, tx)
 }
 
 pub fn finish(edit state: State, tx: Tx, page: Int, version: Int) {

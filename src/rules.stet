@@ -33,6 +33,16 @@ pub State is saved_state.Stored {
     )
     proved require kept_signoff
 
+    kept_release = tx.keeps_rule(
+      "a signature is released whole, and only if nobody is short",
+      keeps_release(before, after),
+    )
+    proved require kept_release
+
+    kept_printed =
+      tx.keeps_rule("what the printer has doesn't change unnoticed", keeps_printed(before, after))
+    proved require kept_printed
+
     kept_consent = tx.keeps_rule(
       "only a draft shows a student who doesn't consent",
       keeps_consent(before, after),
@@ -73,10 +83,13 @@ fn keeps_budget(before: State, after: State) -> Bool {
 }
 
 table may_move(from: Stage, to: Stage, is_adviser: Bool) -> Bool {
-  _         | :empty or :draft | _    => true
-  :draft    | :finished        | _    => true
-  :finished | :signed_off      | true => true
-  _         | _                | _    => false
+  :released   | :draft           | true => true
+  :released   | _                | _    => false
+  _           | :empty or :draft | _    => true
+  :draft      | :finished        | _    => true
+  :finished   | :signed_off      | true => true
+  :signed_off | :released        | true => true
+  _           | _                | _    => false
 }
 
 fn keeps_signoff(before: State, after: State, is_adviser: Bool) -> Bool {
@@ -87,6 +100,29 @@ fn keeps_signoff(before: State, after: State, is_adviser: Bool) -> Bool {
       before.layouts,
       (page, _, _) => after.stage(page) is :empty | :draft,
     )
+}
+
+fn keeps_release(before: State, after: State) -> Bool {
+  if after.statuses.all_changes(before.statuses, (page, _, _) => after.stage(page) != :released) {
+    return true
+  }
+
+  coverage.shortfalls(after).is_empty()
+    and after.statuses.all_changes(before.statuses, (page, _, _) => {
+      after.stage(page) != :released or has_released_signature(after, page)
+    })
+}
+
+fn has_released_signature(state: State, page: Int) -> Bool {
+  binding = state.binding
+  binding.has_page(page)
+    and binding.pages_of_signature(binding.signature_of(page))
+      .all(other => state.stage(other) == :released)
+}
+
+fn keeps_printed(before: State, after: State) -> Bool {
+  after.layouts.all_changes(before.layouts, (page, _, _) => before.stage(page) != :released)
+    and (after.binding.signature_size == before.binding.signature_size or not before.is_printing())
 }
 
 fn keeps_consent(before: State, after: State) -> Bool {

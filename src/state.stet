@@ -7,6 +7,7 @@ import server/saved_state { Tx }
 import server/store
 import ./access { adviser_role }
 import ./binding { Binding }
+import ./coverage
 
 pub type Name = Text
   where not it.is_blank() and it.char_count() <= 200, "must be 1 to 200 characters"
@@ -56,13 +57,21 @@ pub LayoutIndexes is store.Indexes<Int, Layout> {
   }
 }
 
-pub type Stage = empty | draft | finished | signed_off
+pub type Stage = empty | draft | finished | signed_off | released
 
 // This is kept apart from the Layout, so that changing it doesn't rewrite a page's text and tags.
 // `version` counts the page's changes, and never goes back, even if the page is cleared.
 pub data Status { stage: Stage = :empty, version: Int = 0 }
 
-pub type Action = laid_out | cleared | finished | signed_off | reopened | consent_withdrawn
+pub type Action =
+  | laid_out
+  | cleared
+  | finished
+  | signed_off
+  | released
+  | reopened
+  | consent_withdrawn
+
 pub type Note = Text where it.char_count() <= 1_000, "must be at most 1,000 characters"
 
 // `stage` is where the action left the page, and `student` is whose consent was withdrawn.
@@ -129,4 +138,9 @@ pub fn State.pages_showing(self, student: Str) -> List<Int> {
 pub fn State.fits(self, binding: Binding) -> Bool {
   @spreads.keys_in(:all).all(number => binding.has_spread(number))
     and @layouts.keys_in(:all).all(page => binding.has_page(page))
+}
+
+// Whether the printer has been sent anything.
+pub fn State.is_printing(self) -> Bool {
+  @statuses.all().values().any(status => status.stage == :released)
 }

@@ -97,6 +97,48 @@ test "a page doesn't keep its signoff through an edit" {
   expect broken == signoff_rule
 }
 
+// The small book, with both pages of its first signature at this stage.
+fn first_signature_at(stage: Stage) -> State {
+  var state = small_book()
+  for page in [1, 2] { state.move(page, stage) }
+  state
+}
+
+fn State.release_first(edit self) {
+  for page in [1, 2] { @move(page, :released) }
+}
+
+test "only an adviser releases, and only pages that are signed off" {
+  (role, stage) = (each(editor_role, adviser_role), each(Stage.draft, :finished, :signed_off))
+  broken = broken_rule(first_signature_at(stage), role, state => state.release_first())
+  if role == adviser_role and stage == :signed_off {
+    expect broken is none
+  } else {
+    expect broken == signoff_rule
+  }
+}
+
+test "a signature is released whole, and only if nobody is short" {
+  rule = "a signature is released whole, and only if nobody is short"
+  var before = first_signature_at(:signed_off)
+  expect broken_rule(before, adviser_role, state => state.move(1, :released)) == rule
+  before.minimum = 2
+  expect broken_rule(before, adviser_role, state => state.release_first()) == rule
+}
+
+const printed_rule = "what the printer has doesn't change unnoticed"
+
+test "a released page isn't edited, and its signature isn't resized" {
+  broken = broken_rule(first_signature_at(:released), adviser_role, state => if each(true, false) {
+    state.layouts.put(1, showing([]))
+    state.move(1, :draft)
+  } else {
+    state.binding = Binding { page_budget: 4, signature_size: 4 }
+  })
+
+  expect broken == printed_rule
+}
+
 const consent_rule = "only a draft shows a student who doesn't consent"
 
 test "a page isn't finished without consent" {

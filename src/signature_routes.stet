@@ -1,0 +1,60 @@
+// The routes for what goes to the printer.
+import error
+import json { Json }
+import server/http { Request, Response, SignedIn }
+import server/verbs { Verbs }
+import ./access { Adviser }
+import ./coverage { Shortfall }
+import ./page_routes { page_summary, PageSummary }
+import ./signatures { Blocked }
+import ./state { database, State }
+
+pub fn add_routes(edit router: http.Router<Text>) {
+  router.read("GET /signatures", list)
+  router.read("GET /signatures/:number", show)
+  router.write("POST /signatures/:number/release", release)
+}
+
+type Progress = in_progress | signed_off | released
+data SignatureView is Json { number: Int, status: Progress, pages: List<PageSummary> }
+data SignatureList is Json { signatures: List<SignatureView> }
+
+fn progress(pages: [PageSummary]) -> Progress {
+  if pages.all(page => page.stage == :released) { return :released }
+  if pages.all(page => page.stage is :signed_off | :released) { :signed_off } else { :in_progress }
+}
+
+fn signature_view(state: State, number: Int) -> SignatureView {
+  if not state.binding.has_signature(number) { fail error.not_found() }
+  pages = state.binding.pages_of_signature(number).map(page => page_summary(state, page))
+  SignatureView { number, status: progress(pages), pages }
+}
+
+fn list(_: SignedIn<Text>, request: Request) -> SignatureList {
+  database.read(request, state => SignatureList {
+    signatures: List.filled_by(state.binding.signature_count(), i => signature_view(state, i + 1)),
+  })
+}
+
+fn show(_: SignedIn<Text>, request: Request, number: Int) -> SignatureView {
+  database.read(request, state => signature_view(state, number))
+}
+
+// This begins with the same two fields as every other refusal.
+data Refusal is Json {
+  error: Text = "release_blocked",
+  message: Text = "Every page has to be signed off, and no consenting student may be short.",
+  pages_not_signed_off: List<Int>,
+  short: List<Shortfall>,
+}
+
+fn release(adviser: Adviser, request: Request, number: Int) -> Response {
+  database.write(request, adviser, (state, tx) => {
+    signatures.release(edit state, tx, number) catch Blocked(blocked) {
+      Blocked { pages_not_signed_off, short } = blocked
+      return http.json(409, json.encode(Refusal { pages_not_signed_off, short }))
+    }
+
+    http.json_of(200, signature_view(state, number))
+  })
+}

@@ -1,0 +1,67 @@
+// Releasing a signature to the printer.
+import error
+import server/saved_state { Tx }
+import ./access
+import ./coverage { Shortfall }
+import ./history
+import ./state { State }
+
+// All that stands in the way of a release, so that an adviser hears of it in one refusal.
+pub data Blocked { pages_not_signed_off: List<Int>, short: List<Shortfall> }
+
+spec fn is_ready(state: State, signature: Int) -> Bool {
+  every page: Int {
+    if state.binding.is_in_signature(page, signature) {
+      state.stage(page) is :signed_off | :released
+    }
+  }
+}
+
+spec fn is_covered(state: State) -> Bool {
+  every id: Text { not coverage.is_short(state, id) }
+}
+
+// A signature with a reopened page is released again in the same way. Its other pages are still
+// released, and stay as they are.
+pub fn release(edit state: State, tx: Tx, signature: Int) {
+  claim if succeeds { is_ready(old state, signature) and is_covered(old state) }
+  claim if fails Blocked(_) {
+    not (is_ready(old state, signature) and is_covered(old state))
+  }
+
+  claim every page: Int {
+    if succeeds and state.binding.is_in_signature(page, signature) {
+      state.stage(page) == :released
+    } else {
+      state.status(page) == (old state).status(page)
+    }
+  }
+
+  access.check_adviser(tx)
+  if not state.binding.has_signature(signature) { fail error.not_found() }
+  waiting =
+    state.binding.pages_of_signature(signature).filter(page => state.stage(page) != :released)
+  if waiting.is_empty() {
+    fail error.conflict("The signature is already released.", code: "already_released")
+  }
+
+  pages_not_signed_off = waiting.filter(page => state.stage(page) != :signed_off)
+  short = coverage.shortfalls(state)
+  if not pages_not_signed_off.is_empty() or not short.is_empty() {
+    fail Blocked { pages_not_signed_off, short }
+  }
+
+  mark_released(edit state, tx, waiting)
+}
+
+fn mark_released(edit state: State, tx: Tx, pages: [Int]) {
+  claim every page: Int {
+    if pages.has(page) {
+      state.stage(page) == :released
+    } else {
+      state.status(page) == (old state).status(page)
+    }
+  }
+
+  for page in pages { history.record(edit state, tx, page, :released, :released) }
+}

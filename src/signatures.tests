@@ -1,0 +1,74 @@
+import tasks
+import server/scenarios
+import ./desk {
+  act, adviser, approve, consenting_student, open_desk, put_page, refusal, send_release, set_book,
+  stage_of, stages, with_server,
+}
+
+with scenarios
+
+test "only an adviser releases a signature, once every page in it is signed off" {
+  with_server(() => {
+    editor = open_desk()
+    approve(editor, 1, [])
+    for page in [2, 3] { expect put_page(editor, page, []).status() == 200 }
+    expect act(editor, 3, "finish").status() == 200
+    blocked = send_release(adviser(), 1)
+    expect refusal(blocked) == "409 release_blocked"
+    expect blocked.json_at("pages_not_signed_off") == "[2,3,4]"
+    expect editor.get("/signatures/1").text_at("status") == "in_progress"
+
+    for page in 2..=4 { approve(editor, page, []) }
+    expect editor.get("/signatures").text_at("signatures.0.status") == "signed_off"
+    expect send_release(editor, 1).status() == 403
+    expect send_release(adviser(), 1).text_at("status") == "released"
+    expect stages() == "released released released released empty empty empty empty"
+    expect editor.get("/pages/4/history").text_at("entries.0.action") == "released"
+    expect refusal(send_release(adviser(), 1)) == "409 already_released"
+    for number in [0, 3, Int.max_value()] { expect send_release(adviser(), number).status() == 404 }
+  })
+}
+
+test "a refusal says who is short, and a draft in another signature makes up for it" {
+  with_server(() => {
+    (editor, ann, bo) = (open_desk(), consenting_student("Ann"), consenting_student("Bo"))
+    expect set_book(adviser(), 8, 4, minimum: 1).status() == 200
+    for page in 1..=4 { approve(editor, page, [ann]) }
+    blocked = send_release(adviser(), 1)
+    expect refusal(blocked) == "409 release_blocked" and blocked.int_at("short.size") == 1
+    expect blocked.text_at("short.0.name") == "Bo" and blocked.int_at("short.0.appearances") == 0
+
+    expect put_page(editor, 7, [bo]).status() == 200
+    expect send_release(adviser(), 1).status() == 200
+  })
+}
+
+test "a release locks its half of a straddling spread, and the size of a signature" {
+  with_server(() => {
+    editor = open_desk()
+    for page in 1..=4 { approve(editor, page, []) }
+    expect send_release(adviser(), 1).status() == 200
+    expect refusal(put_page(editor, 4, [])) == "409 page_released"
+    expect refusal(act(editor, 4, "clear")) == "409 page_released"
+    expect put_page(editor, 5, []).status() == 200
+    spread = editor.get("/spreads/2")
+    expect spread.text_at("pages.0.stage") == "released"
+      and spread.text_at("pages.1.stage") == "draft"
+
+    expect refusal(set_book(adviser(), 8, 8)) == "409 printing_started"
+    expect set_book(adviser(), 12, 4).status() == 200
+  })
+}
+
+test "of an edit and a release that race, only one succeeds" {
+  with_server(() => {
+    editor = open_desk()
+    for page in 1..=4 { approve(editor, page, []) }
+    replies = simulate(only: [], () => tasks.map_index(2, i => {
+      if i == 0 { send_release(adviser(), 1) } else { put_page(editor, 2, [], version: 3) }
+    }))
+
+    expect replies.map(reply => reply.status()).sorted() == [200, 409]
+    expect stage_of(2) == if replies[0].status() == 200 { "released" } else { "draft" }
+  })
+}
