@@ -12,7 +12,10 @@ pub fn configure(edit state: State, tx: Tx, binding: Binding, minimum: Minimum) 
   }
 
   if not state.fits(binding) {
-    fail error.conflict("Remove what's past the new budget first.", code: "budget_too_small")
+    fail error.conflict(
+      "That would cut off pages that are in use or have been released.",
+      code: "budget_too_small",
+    )
   }
 
   state.binding = binding

@@ -30,11 +30,27 @@ pub fn withdraw(edit state: State, tx: Tx, id: Str) {
     if not (old state).shows(page, id) { state.status(page) == (old state).status(page) }
   }
 
+  // Those that were released are flagged for recall, and no flag is lost.
+  claim if succeeds and (old state).consents(id) {
+    every page: Int {
+      earlier = (old state).status(page)
+      is_recalled = earlier.stage == :released and (old state).shows(page, id)
+      state.status(page).needs_recall == (earlier.needs_recall or is_recalled)
+    }
+  }
+
   access.check_adviser(tx)
   student = error.found(state.students.get(id))
   if student.consent == :withdrawn { return }
   record(edit state, tx, id, :withdrawn)
   for page in state.pages_showing(id) {
+    invariant every other: Int {
+      (earlier, later) = ((old state).status(other), state.status(other))
+      later == earlier
+        or (later.stage == :draft
+          and later.needs_recall == (earlier.stage == :released or earlier.needs_recall))
+    }
+
     history.record(edit state, tx, page, :consent_withdrawn, :draft, student: id)
   }
 }

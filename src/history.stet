@@ -34,8 +34,21 @@ pub fn record(
   take note: Note? = none,
   take student: Text? = none,
 ) {
-  status = Status { stage, version: state.version(page) + 1 }
-  entry = Entry { action, stage, by: access.author(state, tx), at: tx.now, note, student }
+  earlier = state.status(page)
+
+  // The printer's copy is out of date from when the page reopens until it's released again.
+  needs_recall = earlier.was_sent() and stage != :released
+  status = Status { stage, version: earlier.version + 1, needs_recall }
+  entry = Entry {
+    action,
+    stage,
+    needs_recall,
+    by: access.author(state, tx),
+    at: tx.now,
+    note,
+    student,
+  }
+
   state.history.insert((page, status.version), entry)
   state.statuses.put(page, status)
 }

@@ -6,7 +6,7 @@ import server/verbs { Verbs }
 import ./access { Adviser }
 import ./pages
 import ./state {
-  Action, Author, Consent, Content, database, Entry, Layout, Note, Stage, State, Tags,
+  Action, Author, Consent, Content, database, Entry, Layout, Note, Stage, State, Status, Tags,
 }
 
 pub fn add_routes(edit router: http.Router<Text>) {
@@ -20,11 +20,11 @@ pub fn add_routes(edit router: http.Router<Text>) {
 }
 
 // A page as it's shown in a spread or a signature.
-pub data PageSummary is Json { number: Int, version: Int, stage: Stage }
+pub data PageSummary is Json { number: Int, version: Int, stage: Stage, needs_recall: Bool }
 
 pub fn page_summary(state: State, number: Int) -> PageSummary {
-  status = state.status(number)
-  PageSummary { number, version: status.version, stage: status.stage }
+  Status { version, stage, needs_recall } = state.status(number)
+  PageSummary { number, version, stage, needs_recall }
 }
 
 data TagView is Json { id: Text, name: Text, consent: Consent }
@@ -34,6 +34,7 @@ data PageView is Json {
   signature: Int,
   version: Int,
   stage: Stage,
+  needs_recall: Bool,
   content: Text,
   students: List<TagView>,
 }
@@ -42,11 +43,13 @@ data PageView is Json {
 fn page_view(state: State, number: Int) -> PageView {
   if not state.binding.has_page(number) { fail error.not_found() }
   layout = state.layouts.get(number) else Layout { content: "", students: [] }
+  Status { version, stage, needs_recall } = state.status(number)
   PageView {
     number,
     signature: state.binding.signature_of(number),
-    version: state.version(number),
-    stage: state.stage(number),
+    version,
+    stage,
+    needs_recall,
     content: layout.content,
     students: layout.students.map(id => {
       student = state.students.get(id) else panic("a tagged student stays on the roster")
@@ -63,6 +66,7 @@ data EntryView is Json {
   version: Int,
   action: Action,
   stage: Stage,
+  needs_recall: Bool,
   by: Author,
   at: Moment,
   note: Text?,
@@ -80,8 +84,8 @@ fn show_history(_: SignedIn<Text>, request: Request, number: Int, cursor: Cursor
     if not state.binding.has_page(number) and state.version(number) == 0 { fail error.not_found() }
     entries = state.history.all().under(number).reversed()
     found = entries.page(cursor.from, entries_per_reply, ((_, version), entry) => {
-      Entry { action, stage, by, at, note, student } = entry
-      EntryView { version, action, stage, by, at, note, student }
+      Entry { action, stage, needs_recall, by, at, note, student } = entry
+      EntryView { version, action, stage, needs_recall, by, at, note, student }
     })
 
     HistoryView { entries: found.items, next: found.next }

@@ -68,7 +68,7 @@ pub fn sign_off(edit state: State, tx: Tx, page: Int, version: Int, take note: N
   history.record(edit state, tx, page, :signed_off, :signed_off, note)
 }
 
-// Sends a page back to its editors.
+// Sends a page back to its editors. If it was released, that flags it for recall.
 pub fn reopen(edit state: State, tx: Tx, page: Int, version: Int, take note: Note?) {
   access.check_adviser(tx)
   _ = error.found(state.layouts.get(page))

@@ -122,6 +122,14 @@ fn has_released_signature(state: State, page: Int) -> Bool {
 
 fn keeps_printed(before: State, after: State) -> Bool {
   after.layouts.all_changes(before.layouts, (page, _, _) => before.stage(page) != :released)
+    and after.statuses.all_changes(before.statuses, (page, _, _) => {
+      (earlier, later) = (before.status(page), after.status(page))
+      if later.stage == :released {
+        not later.needs_recall
+      } else {
+        later.needs_recall == (earlier.stage == :released or earlier.needs_recall)
+      }
+    })
     and (after.binding.signature_size == before.binding.signature_size or not before.is_printing())
 }
 

@@ -7,19 +7,21 @@ import ./access { Adviser }
 import ./coverage { Shortfall }
 import ./page_routes { page_summary, PageSummary }
 import ./signatures { Blocked }
-import ./state { database, State }
+import ./state { database, Stage, State }
 
 pub fn add_routes(edit router: http.Router<Text>) {
   router.read("GET /signatures", list)
   router.read("GET /signatures/:number", show)
   router.write("POST /signatures/:number/release", release)
+  router.read("GET /recalls", list_recalls)
 }
 
-type Progress = in_progress | signed_off | released
+type Progress = in_progress | signed_off | released | recalled
 data SignatureView is Json { number: Int, status: Progress, pages: List<PageSummary> }
 data SignatureList is Json { signatures: List<SignatureView> }
 
 fn progress(pages: [PageSummary]) -> Progress {
+  if pages.any(page => page.needs_recall) { return :recalled }
   if pages.all(page => page.stage == :released) { return :released }
   if pages.all(page => page.stage is :signed_off | :released) { :signed_off } else { :in_progress }
 }
@@ -56,5 +58,17 @@ fn release(adviser: Adviser, request: Request, number: Int) -> Response {
     }
 
     http.json_of(200, signature_view(state, number))
+  })
+}
+
+data Recall is Json { page: Int, signature: Int, stage: Stage }
+data RecallList is Json { recalls: List<Recall> }
+
+fn list_recalls(_: SignedIn<Text>, request: Request) -> RecallList {
+  database.read(request, state => RecallList {
+    recalls: state.statuses.all().to_list().filter_map(((page, status)) => {
+      if not status.needs_recall { return none }
+      Recall { page, signature: state.binding.signature_of(page), stage: status.stage }
+    }),
   })
 }

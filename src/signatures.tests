@@ -1,8 +1,8 @@
 import tasks
 import server/scenarios
 import ./desk {
-  act, adviser, approve, consenting_student, open_desk, put_page, refusal, send_release, set_book,
-  stage_of, stages, with_server,
+  act, adviser, approve, consenting_student, open_desk, put_consent, put_page, refusal,
+  send_release, set_book, stage_of, stages, with_server,
 }
 
 with scenarios
@@ -70,5 +70,66 @@ test "of an edit and a release that race, only one succeeds" {
 
     expect replies.map(reply => reply.status()).sorted() == [200, 409]
     expect stage_of(2) == if replies[0].status() == 200 { "released" } else { "draft" }
+  })
+}
+
+test "a withdrawal flags released pages for recall, until their signature is released again" {
+  with_server(() => {
+    (editor, ann) = (open_desk(), consenting_student("Ann"))
+    for page in 1..=5 {
+      approve(editor, page, if page >= 4 { [ann] } else { [] })
+    }
+
+    expect send_release(adviser(), 1).status() == 200
+
+    withdrawn = put_consent(adviser(), ann, false)
+    expect withdrawn.json_at("pages") == "[4,5]" and withdrawn.json_at("recalled_pages") == "[4]"
+    expect stages() == "released released released draft draft empty empty empty"
+    expect editor.get("/recalls").json_at("recalls") == `[{"page":4,"signature":1,"stage":"draft"}]`
+    expect editor.get("/pages/4/history").json_at("entries.0.needs_recall") == "true"
+    expect send_release(adviser(), 1).json_at("pages_not_signed_off") == "[4]"
+
+    // None of these changes what the printer has.
+    expect put_consent(adviser(), ann, true).json_at("recalled_pages") == "[4]"
+    expect act(editor, 4, "clear").json_at("needs_recall") == "true"
+    approve(editor, 4, [])
+    expect editor.get("/signatures/1").text_at("status") == "recalled"
+
+    expect send_release(adviser(), 1).text_at("status") == "released"
+    expect editor.get("/recalls").int_at("recalls.size") == 0
+  })
+}
+
+test "a released page that an adviser reopens is recalled, and can't be cut from the book" {
+  with_server(() => {
+    editor = open_desk()
+    for page in 5..=8 { approve(editor, page, []) }
+    expect send_release(adviser(), 2).status() == 200
+    for page in 5..=8 {
+      expect act(adviser(), page, "reopen").json_at("needs_recall") == "true"
+      expect act(editor, page, "clear").status() == 200
+    }
+
+    for spread in [3, 4] { expect editor.delete("/spreads/{spread}").status() == 204 }
+    expect refusal(set_book(adviser(), 4, 4)) == "409 budget_too_small"
+    expect refusal(set_book(adviser(), 8, 8)) == "409 printing_started"
+    expect editor.get("/recalls").int_at("recalls.size") == 4
+  })
+}
+
+test "a withdrawal that races a release either stops it or recalls the page" {
+  with_server(() => {
+    (editor, ann) = (open_desk(), consenting_student("Ann"))
+    for page in 1..=4 {
+      approve(editor, page, if page == 2 { [ann] } else { [] })
+    }
+
+    replies = simulate(only: [], () => tasks.map_index(2, i => {
+      if i == 0 { send_release(adviser(), 1) } else { put_consent(adviser(), ann, false) }
+    }))
+
+    was_released = replies[0].status() == 200
+    expect stage_of(2) == "draft"
+    expect editor.get("/pages/2").json_at("needs_recall") == "{was_released}"
   })
 }

@@ -61,7 +61,10 @@ pub type Stage = empty | draft | finished | signed_off | released
 
 // This is kept apart from the Layout, so that changing it doesn't rewrite a page's text and tags.
 // `version` counts the page's changes, and never goes back, even if the page is cleared.
-pub data Status { stage: Stage = :empty, version: Int = 0 }
+pub data Status { stage: Stage = :empty, version: Int = 0, needs_recall: Bool = false }
+
+// Whether the printer has been sent some version of the page.
+pub fn Status.was_sent(self) -> Bool { @stage == :released or @needs_recall }
 
 pub type Action =
   | laid_out
@@ -74,10 +77,12 @@ pub type Action =
 
 pub type Note = Text where it.char_count() <= 1_000, "must be at most 1,000 characters"
 
-// `stage` is where the action left the page, and `student` is whose consent was withdrawn.
+// `stage` and `needs_recall` are how the action left the page, and `student` is whose consent was
+// withdrawn.
 pub data Entry {
   action: Action,
   stage: Stage,
+  needs_recall: Bool = false,
   by: Author,
   at: Moment,
   note: Note? = none,
@@ -109,7 +114,11 @@ pub const database = saved_state.Database<State>.new()
 
 pub fn State.status(self, page: Int) -> Status {
   // The rules and the code both call this, so only this claim would notice a mistake in it.
-  claim if @statuses.row(page) is some(status) { result == status } else { result.stage == :empty }
+  claim if @statuses.row(page) is some(status) {
+    result == status
+  } else {
+    result.stage == :empty and not result.needs_recall
+  }
 
   @statuses.get(page) else Status {}
 }
@@ -134,13 +143,14 @@ pub fn State.pages_showing(self, student: Str) -> List<Int> {
   @layouts.all_with_key(it => it.student, student).keys()
 }
 
-// Whether all that has been started is within the budget of `binding`.
+// Whether all that has been started or sent is within the budget of `binding`.
 pub fn State.fits(self, binding: Binding) -> Bool {
   @spreads.keys_in(:all).all(number => binding.has_spread(number))
     and @layouts.keys_in(:all).all(page => binding.has_page(page))
+    and @statuses.all()
+      .to_list()
+      .all(((page, status)) => binding.has_page(page) or not status.was_sent())
 }
 
 // Whether the printer has been sent anything.
-pub fn State.is_printing(self) -> Bool {
-  @statuses.all().values().any(status => status.stage == :released)
-}
+pub fn State.is_printing(self) -> Bool { @statuses.all().values().any(status => status.was_sent()) }

@@ -30,11 +30,11 @@ fn small_book() -> State {
 fn showing(students: [Text]) -> Layout { Layout { content: "", students: copy students } }
 
 // Sets a page's stage, with the history that the rules ask for.
-fn State.move(edit self, page: Int, stage: Stage) {
+fn State.move(edit self, page: Int, stage: Stage, needs_recall: Bool = false) {
   (version, by) = (@version(page) + 1, Author { id: "eli", name: "Eli" })
   entry = Entry { action: :laid_out, stage, by, at: Moment.epoch() }
   @history.insert((page, version), entry)
-  @statuses.put(page, Status { stage, version })
+  @statuses.put(page, Status { stage, version, needs_recall })
 }
 
 fn small_book_with(page: Int, stage: Stage) -> State {
@@ -131,12 +131,25 @@ const printed_rule = "what the printer has doesn't change unnoticed"
 test "a released page isn't edited, and its signature isn't resized" {
   broken = broken_rule(first_signature_at(:released), adviser_role, state => if each(true, false) {
     state.layouts.put(1, showing([]))
-    state.move(1, :draft)
+    state.move(1, :draft, needs_recall: true)
   } else {
     state.binding = Binding { page_budget: 4, signature_size: 4 }
   })
 
   expect broken == printed_rule
+}
+
+test "a released page reopens only for an adviser, and only with a recall flag" {
+  before = first_signature_at(:released)
+  expect broken_rule(before, adviser_role, state => state.move(1, :draft, true)) is none
+  expect broken_rule(before, editor_role, state => state.move(1, :draft, true)) == signoff_rule
+  expect broken_rule(before, adviser_role, state => state.move(1, :draft)) == printed_rule
+}
+
+test "a recall flag isn't dropped before a release" {
+  var before = small_book()
+  before.move(1, :draft, needs_recall: true)
+  expect broken_rule(before, adviser_role, state => state.move(1, :finished)) == printed_rule
 }
 
 const consent_rule = "only a draft shows a student who doesn't consent"

@@ -21,7 +21,7 @@ pub fn add_routes(edit router: http.Router<Text>) {
   router.read("GET /coverage", show_coverage)
 }
 
-// A list leaves out `pages`.
+// A list leaves out `pages`, and `recalled_pages`, which is those of them that need recalling.
 data StudentView is Json {
   id: Text,
   name: Text,
@@ -30,6 +30,7 @@ data StudentView is Json {
   minimum: Int,
   appearances: Int,
   pages: List<Int>? = none,
+  recalled_pages: List<Int>? = none,
 }
 
 data StudentList is Json { students: List<StudentView> }
@@ -47,7 +48,9 @@ fn summary(state: State, id: Str) -> StudentView {
 }
 
 fn student_view(state: State, id: Str) -> StudentView {
-  StudentView { ..summary(state, id), pages: state.pages_showing(id) }
+  pages = state.pages_showing(id)
+  recalled_pages = pages.filter(page => state.status(page).needs_recall)
+  StudentView { ..summary(state, id), pages, recalled_pages }
 }
 
 fn list(_: SignedIn<Text>, request: Request) -> StudentList {
