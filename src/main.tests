@@ -1,0 +1,72 @@
+// Tests of the whole server: who may use each route, what survives a failure, and a search for
+// requests that break a rule.
+import tasks
+import server/access_test { Customer }
+import server/request_search
+import server/scenarios { anonymous }
+import ./desk {
+  act, adviser, approve, consenting_student, new_editor, open_desk, put_consent, put_page,
+  send_release, stages, with_server, with_token,
+}
+
+with scenarios
+
+test "whatever fails, a withdrawal happens whole or not at all, and is kept once it's confirmed" {
+  with_server(() => {
+    (editor, ann) = (open_desk(), consenting_student("Ann"))
+    for page in 1..=5 {
+      approve(editor, page, if page >= 4 { [ann] } else { [] })
+    }
+
+    expect send_release(adviser(), 1).status() == 200
+    reply = simulate(() => put_consent(adviser(), ann, false))
+
+    student = editor.get("/students/{ann}")
+    if reply.end is :status(200) or student.text_at("consent") == "withdrawn" {
+      expect student.text_at("consent") == "withdrawn"
+        and student.json_at("recalled_pages") == "[4]"
+      expect stages() == "released released released draft draft empty empty empty"
+    } else {
+      expect student.json_at("recalled_pages") == "[]"
+      expect stages() == "released released released released signed_off empty empty empty"
+    }
+  })
+}
+
+// Takes a signature through a release and a recall, and leaves pages at several stages for the
+// generated requests to work on. Everyone shares one book, so this has to work twice on it.
+fn set_up_staff(name: Str) -> Customer {
+  (editor, student) = (open_desk(), consenting_student(name))
+  for page in 1..=4 { approve(editor, page, [student]) }
+  expect send_release(adviser(), 1).status() == 200
+  for granted in [false, true] {
+    expect put_consent(adviser(), student, granted).status() == 200
+  }
+
+  for page in 5..=8 { approve(editor, page, [student]) }
+  expect act(adviser(), 8, "reopen").status() == 200 and act(editor, 8, "clear").status() == 200
+  approve(editor, 8, [])
+  expect act(editor, 1, "finish").status() == 200
+
+  Customer {
+    people: [adviser(), editor],
+    refused: [
+      (editor, "/editors/*"),
+      (editor, "PUT /book"),
+      (editor, "POST PUT DELETE /students/*"),
+      (editor, "POST /pages/:number/signoff"),
+      (editor, "POST /pages/:number/reopen"),
+      (editor, "POST /signatures/*"),
+    ],
+  }
+}
+
+test "strangers see nothing, and editors can't do an adviser's work" {
+  set_time_limit(5m)
+  access_test.run(with_server, set_up_staff, [:shared("/*")])
+}
+
+test "no sequence of requests breaks a rule" (seed: request_search.Seed) {
+  set_time_limit(5m)
+  request_search.run(with_server, seed, set_up_staff)
+}
