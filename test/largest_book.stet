@@ -1,0 +1,103 @@
+// Takes the largest book that the limits allow through the built server: 5,000 students, and 1,000
+// pages that each have the longest content and 1,000 tags. One student is on every page.
+import exec
+import json { Json }
+import settings
+import tasks
+import web
+
+const token: Literal = "a-long-token-for-rivera"
+const student_count = 5_000
+const page_count = 1_000
+const signature_size = 50
+const tags_per_page = 1_000
+const clients = 8
+
+data Student is Json { id: Text, recalled_pages: List<Int> = [] }
+data Roster is Json { students: List<Student> }
+data Coverage is Json { short: List<Student> }
+data Recall is Json { page: Int }
+data Recalls is Json { recalls: List<Recall> }
+
+// Starts the server, and waits until it says that it's ready.
+fn start() -> exec.Child {
+  program = settings.program("PROGRAM") else panic("PROGRAM isn't set")
+  options = exec.Start {
+    output: :pipe,
+    error: :inherit,
+    settings: [exec.EnvVar { name: "ADVISER_TOKENS", value: "rivera:{token}" }],
+    overrides: exec.any_environment(),
+  }
+
+  :started(server) = exec.start(program, options) else panic("the server didn't start")
+  if Exec.stream(server, :output)?.next() is none { panic("the server didn't start") }
+  server
+}
+
+// This fails unless the status is a 2xx.
+fn send(api: web.Client, method: Str, path: Url, body: Str) -> web.Response {
+  api.request(path, web.Request { method, body: :bytes("application/json", body) })
+}
+
+fn put_book(api: web.Client, minimum: Int) {
+  book = json.object().put("page_budget", page_count).put("signature_size", signature_size)
+  _ = send(api, "PUT", "/book", book.put("minimum", minimum).finish())
+}
+
+fn add_student(api: web.Client) -> Text {
+  name = json.object().put("name", "é".repeat(200)).finish()
+  id = json.decode<Student>(send(api, "POST", "/students", name).full_body()).id
+  _ = send(api, "PUT", "/students/{id}/consent", `{"granted":true}`)
+  id
+}
+
+fn approve(api: web.Client, page: Int, ids: [Text]) {
+  others =
+    List.filled_by(tags_per_page - 1, i => ids[1 + (page * tags_per_page + i) % (ids.size - 1)])
+  layout = json.object()
+    .put("version", 0)
+    .put("content", "a".repeat(10_000))
+    .put("students", others + [ids[0]])
+  _ = send(api, "PUT", "/spreads/{page / 2}", `{"title":"Everyone"}`)
+  _ = send(api, "PUT", "/pages/{page}", layout.finish())
+  _ = send(api, "POST", "/pages/{page}/finish", `{"version":1}`)
+  _ = send(api, "POST", "/pages/{page}/signoff", `{"version":2}`)
+}
+
+fn main() {
+  url = settings.url("URL") else panic("URL isn't set")
+  api = web.Client { site: web.site(url), auth: web.bearer_from_secret(token, url) }
+  var server = start()
+  put_book(api, minimum: 1)
+  _ = tasks.map_index(clients, _ => for _ in 0..student_count / clients { _ = add_student(api) })
+  ids = api.get_json<Roster>("/students").students.map(student => student.id)
+  if api.get_json<Coverage>("/coverage").short.size != student_count {
+    panic("not everyone is short")
+  }
+
+  _ = tasks.map_index(clients, client => {
+    for page in 1 + client..=page_count by clients { approve(api, page, ids) }
+  })
+
+  for signature in 1..=page_count / signature_size {
+    _ = send(api, "POST", "/signatures/{signature}/release", "")
+  }
+
+  withdrawn = json.decode<Student>(
+    send(api, "PUT", "/students/{ids[0]}/consent", `{"granted":false}`).full_body()
+  )
+  if withdrawn.recalled_pages.size != page_count { panic("a page wasn't recalled") }
+
+  // It's all really on the disk.
+  _ = exec.stop(server, :kill, 0s)
+  server = start()
+  if api.get_json<Recalls>("/recalls").recalls.size != page_count { panic("a recall was lost") }
+  _ = api.get("/spreads")
+  _ = api.get("/signatures")
+  put_book(api, minimum: 1_000)
+  if api.get_json<Coverage>("/coverage").short.size != student_count - 1 {
+    panic("the wrong students are short")
+  }
+
+  if exec.stop(server, :term, 10s) is not :exited(0) { panic("the server didn't stop cleanly") }
+}
