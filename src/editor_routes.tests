@@ -1,5 +1,6 @@
-import server/scenarios { kill, start }
-import ./desk { adviser, new_editor, with_server, with_token }
+import tasks
+import server/scenarios { kill, start, wait }
+import ./desk { adviser, new_editor, open_desk, put_page, stage_of, with_server, with_token }
 
 with scenarios
 
@@ -25,5 +26,21 @@ test "an editor can't add editors or students" {
   with_server(() => {
     editor = new_editor("Eli")
     expect editor.post(each("/editors", "/students"), `{"name":"Max"}`).status() == 403
+  })
+}
+
+test "an editor who is removed partway through a request saves nothing" {
+  with_server(() => {
+    // `check_caller` stops a quick request. The server library itself drops a slow one.
+    (upload_time, status) = each((400ms, 401), (10s, 503))
+    editor = open_desk().with_slow_body(upload_time)
+    id = adviser().get("/editors").text_at("editors.0.id")
+    replies = tasks.map_index(2, i => {
+      if i == 0 { return put_page(editor, 1, [], version: 0) }
+      wait(upload_time / 2)
+      adviser().delete("/editors/{id}")
+    })
+
+    expect replies.map(reply => reply.status()) == [status, 204] and stage_of(1) == "empty"
   })
 }

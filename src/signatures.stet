@@ -29,6 +29,15 @@ pub fn release(edit state: State, tx: Tx, signature: Int) {
     not (is_ready(old state, signature) and is_covered(old state))
   }
 
+  // An adviser is refused for no other reason, unless there's nothing to release.
+  claim every page: Int {
+    is_waiting =
+      state.binding.is_in_signature(page, signature) and (old state).stage(page) != :released
+    if tx.role >= access.adviser_role and state.binding.has_signature(signature) and is_waiting {
+      succeeds or fails Blocked(_)
+    }
+  }
+
   claim every page: Int {
     if succeeds and state.binding.is_in_signature(page, signature) {
       state.stage(page) == :released
