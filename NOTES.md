@@ -24,3 +24,23 @@
    exactly who is short.
 6. No page lies outside the page budget.
 7. Every change to a page is in its history, which is never rewritten.
+
+## Other rules
+- A new book has a budget of 0, so nothing can be laid out until an adviser sets one.
+- The budget is a whole number of signatures. It can't be cut past a spread, a laid-out page, or a
+  page that has ever been released. The size of a signature is fixed from the first release.
+- A page that's meant to be blank still has to be laid out, finished and signed off.
+- A page can be laid out only once its spread is started, and a spread removed only once its pages
+  are cleared. A spread's title is a working label, which isn't printed and needs no signoff.
+- Any editor may change any page that isn't released, even one that's signed off.
+- An adviser may reopen a released page, as when someone turns out to be untagged. That flags it for
+  recall too.
+- While a page is recalled, the rest of its signature stays released, and needs no new signoff.
+- A change that leaves a student short isn't refused, and recalls nothing. It blocks later releases,
+  including that of a recalled signature, until the student is added or their minimum is lowered.
+- A student can be removed from the roster only when no page is tagged with them.
+- A student's record keeps only the latest decision on consent, with who recorded it and when.
+- Every editor and adviser can read the whole book, the roster and each student's consent.
+- Limits: 1,000 pages, 64 to a signature, 5,000 students, 1,000 editors, 1,000 tags and 10,000 bytes
+  of content on a page, a minimum of 1,000, 200 characters in a name or a title and 1,000 in a note,
+  and 100,000 changes to pages for each editor's token.
