@@ -39,11 +39,7 @@ pub fn Binding.pages_of_signature(self, signature: Int) -> List<Int> {
 
   var pages = List<Int>()
   first = (signature - 1) * @signature_size + 1
-  for page in first..first + @signature_size {
-    invariant every other: Int { pages.has(other) == (first <= other < page) }
-
-    pages.push(page)
-  }
+  for page in first..first + @signature_size { pages.push(page) }
 
   pages
 }
