@@ -10,7 +10,12 @@ pub type SignatureSize = Int where 1 <= it <= 64
 pub data Binding { page_budget: PageBudget = 0, signature_size: SignatureSize = 16 }
   where page_budget % signature_size == 0
 
-pub fn Binding.has_page(self, page: Int) -> Bool { 1 <= page <= @page_budget }
+// The rules and the code both call these, so only their own claims would notice a mistake in them.
+pub fn Binding.has_page(self, page: Int) -> Bool {
+  claim result == (page > 0 and page <= @page_budget)
+
+  1 <= page <= @page_budget
+}
 
 pub fn Binding.has_spread(self, spread: Int) -> Bool {
   claim result == (1 <= 2 * spread <= @page_budget or 1 <= 2 * spread + 1 <= @page_budget)
@@ -20,6 +25,7 @@ pub fn Binding.has_spread(self, spread: Int) -> Bool {
 
 pub fn Binding.pages_of_spread(self, spread: Int) -> List<Int> {
   require @has_spread(spread)
+  claim every page: Int { result.has(page) == (@has_page(page) and page / 2 == spread) }
 
   [2 * spread, 2 * spread + 1].filter(page => @has_page(page))
 }
@@ -27,7 +33,11 @@ pub fn Binding.pages_of_spread(self, spread: Int) -> List<Int> {
 pub fn Binding.signature_count(self) -> Int { @page_budget / @signature_size }
 
 // Signatures are numbered from 1.
-pub fn Binding.has_signature(self, signature: Int) -> Bool { 1 <= signature <= @signature_count() }
+pub fn Binding.has_signature(self, signature: Int) -> Bool {
+  claim result == (signature >= 1 and signature * @signature_size <= @page_budget)
+
+  1 <= signature <= @signature_count()
+}
 
 pub spec fn Binding.is_in_signature(self, page: Int, signature: Int) -> Bool {
   (signature - 1) * @signature_size < page <= signature * @signature_size
@@ -46,8 +56,15 @@ pub fn Binding.pages_of_signature(self, signature: Int) -> List<Int> {
 
 pub fn Binding.signature_of(self, page: Int) -> Int {
   require @has_page(page)
+  claim @has_signature(result) and @is_in_signature(page, result)
 
   (page - 1) / @signature_size + 1
+}
+
+// The signatures print each page of the budget once, and nothing else.
+pub proof fn signatures_divide_the_book(binding: Binding, page: Int, signature: Int) {
+  claim (binding.has_signature(signature) and binding.is_in_signature(page, signature))
+    == (binding.has_page(page) and binding.signature_of(page) == signature)
 }
 
 // A spread that straddles two signatures has both.

@@ -64,7 +64,11 @@ pub type Stage = empty | draft | finished | signed_off | released
 pub data Status { stage: Stage = :empty, version: Int = 0, needs_recall: Bool = false }
 
 // Whether the printer has been sent some version of the page.
-pub fn Status.was_sent(self) -> Bool { @stage == :released or @needs_recall }
+pub fn Status.was_sent(self) -> Bool {
+  claim result == if @needs_recall { true } else { @stage is :released }
+
+  @stage == :released or @needs_recall
+}
 
 pub type Action =
   | laid_out
@@ -117,14 +121,23 @@ pub fn State.status(self, page: Int) -> Status {
   claim if @statuses.row(page) is some(status) {
     result == status
   } else {
-    result.stage == :empty and not result.needs_recall
+    result.stage == :empty and result.version == 0 and not result.needs_recall
   }
 
   @statuses.get(page) else Status {}
 }
 
-pub fn State.stage(self, page: Int) -> Stage { @status(page).stage }
-pub fn State.version(self, page: Int) -> Int { @status(page).version }
+pub fn State.stage(self, page: Int) -> Stage {
+  claim result == (@statuses.row(page)?.stage else :empty)
+
+  @status(page).stage
+}
+
+pub fn State.version(self, page: Int) -> Int {
+  claim result == (@statuses.row(page)?.version else 0)
+
+  @status(page).version
+}
 
 pub fn State.consents(self, student: Str) -> Bool {
   claim result == (@students.row(student) is some(row) and row.consent == :granted)
@@ -143,8 +156,31 @@ pub fn State.pages_showing(self, student: Str) -> List<Int> {
   @layouts.all_with_key(it => it.student, student).keys()
 }
 
+// Whether the printer has a copy of the page, be it current or recalled.
+pub spec fn State.is_at_printer(self, page: Int) -> Bool {
+  @statuses.row(page) is some(status) and (status.stage == :released or status.needs_recall)
+}
+
+// Every spread has a page within the budget.
+pub spec fn State.has_spreads_within(self, budget: Int) -> Bool {
+  every number: Int {
+    if @spreads.row(number) is not none { number >= 0 and max(2 * number, 1) <= budget }
+  }
+}
+
+// Every page that's laid out or at the printer is within the budget.
+pub spec fn State.has_pages_within(self, budget: Int) -> Bool {
+  every page: Int {
+    if @layouts.row(page) is not none or @is_at_printer(page) { 1 <= page <= budget }
+  }
+}
+
 // Whether all that has been started or sent is within the budget of `binding`.
 pub fn State.fits(self, binding: Binding) -> Bool {
+  claim result
+    == (@has_spreads_within(binding.page_budget) and @has_pages_within(binding.page_budget))
+
+  prove every (page, status) in @statuses.entries() { @is_at_printer(page) == status.was_sent() }
   @spreads.keys_in(:all).all(number => binding.has_spread(number))
     and @layouts.keys_in(:all).all(page => binding.has_page(page))
     and @statuses.all()
@@ -153,4 +189,8 @@ pub fn State.fits(self, binding: Binding) -> Bool {
 }
 
 // Whether the printer has been sent anything.
-pub fn State.is_printing(self) -> Bool { @statuses.all().values().any(status => status.was_sent()) }
+pub fn State.is_printing(self) -> Bool {
+  claim result == any page: Int { @is_at_printer(page) }
+
+  @statuses.all().values().any(status => status.was_sent())
+}
