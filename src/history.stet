@@ -17,7 +17,13 @@ pub fn check_version(state: State, page: Int, seen: Int) {
   }
 }
 
+pub spec fn has_quota(state: State, tx: Tx) -> Bool {
+  tx.role >= adviser_role or state.history.rows_with(it => it.author, tx.user_id).size() < 100_000
+}
+
 pub fn check_quota(state: State, tx: Tx) {
+  claim succeeds == has_quota(state, tx)
+
   if tx.role < adviser_role
       and state.history.count_by(it => it.author, tx.user_id) >= max_changes_per_editor {
     fail error.conflict("You've made too many changes. Ask for a new token.", code: "over_quota")

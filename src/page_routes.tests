@@ -2,7 +2,7 @@ import tasks
 import server/scenarios
 import ./desk {
   act, adviser, approve, stage_of, new_editor, new_student, open_desk, put_page, refusal, set_book,
-  with_server,
+  version_of, with_server,
 }
 
 with scenarios
@@ -109,6 +109,22 @@ test "an edit undoes a signoff, and an adviser can't sign off on an edit that th
 
     expect put_page(editor, 1, []).status() == 200 and act(editor, 1, "finish").status() == 200
     expect refusal(act(adviser(), 1, "signoff", seen)) == "409 stale_version"
+  })
+}
+
+test "every change to a page has to name its current version" {
+  with_server(() => {
+    editor = open_desk()
+    expect put_page(editor, 1, []).int_at("version") == 1
+    for action in ["finish", "signoff", "reopen", "clear"] {
+      current = version_of(1)
+      for other in [0, current - 1, current + 1, -1, Int.max_value()] {
+        expect refusal(put_page(editor, 1, [], other)) == "409 stale_version"
+        expect refusal(act(adviser(), 1, action, other)) == "409 stale_version"
+      }
+
+      expect act(adviser(), 1, action, current).int_at("version") == current + 1
+    }
   })
 }
 

@@ -3,10 +3,36 @@ import error
 import server/saved_state { Tx }
 import ./access
 import ./history
-import ./state { Layout, Note, State }
+import ./state { Layout, Note, Stage, State }
+
+// The page is now at `stage`, in its next version, and no other page has changed.
+spec fn has_moved(before: State, after: State, page: Int, stage: Stage) -> Bool {
+  after.stage(page) == stage
+    and after.version(page) == before.version(page) + 1
+    and after.statuses.differs_only_at(before.statuses, page)
+}
+
+spec fn may_edit(state: State, tx: Tx, page: Int, version: Int) -> Bool {
+  version == state.version(page) and state.stage(page) != :released and history.has_quota(state, tx)
+}
+
+spec fn may_review(state: State, tx: Tx, page: Int, version: Int) -> Bool {
+  version == state.version(page) and tx.role >= access.adviser_role and state.layouts.has(page)
+}
 
 // Replaces what's on a page. That makes it a draft again, so a signoff never outlasts an edit.
 pub fn lay_out(edit state: State, tx: Tx, page: Int, version: Int, take layout: Layout) {
+  claim succeeds
+    == (may_edit(old state, tx, page, version)
+      and state.binding.has_page(page)
+      and state.spreads.has(page / 2)
+      and every id in (old layout).students { state.students.has(id) })
+  claim if succeeds {
+    has_moved(old state, state, page, :draft)
+      and state.layouts.row(page) == old layout
+      and state.layouts.differs_only_at((old state).layouts, page)
+  }
+
   if not state.binding.has_page(page) {
     fail error.conflict("That page is outside the page budget.", code: "over_budget")
   }
@@ -25,6 +51,13 @@ pub fn lay_out(edit state: State, tx: Tx, page: Int, version: Int, take layout: 
 }
 
 pub fn clear(edit state: State, tx: Tx, page: Int, version: Int) {
+  claim succeeds == (may_edit(old state, tx, page, version) and (old state).layouts.has(page))
+  claim if succeeds {
+    has_moved(old state, state, page, :empty)
+      and not state.layouts.has(page)
+      and state.layouts.differs_only_at((old state).layouts, page)
+  }
+
   _ = error.found(state.layouts.get(page))
   check_may_edit(state, tx, page, version)
   state.layouts.remove(page)
@@ -41,6 +74,16 @@ fn check_may_edit(state: State, tx: Tx, page: Int, version: Int) {
 }
 
 pub fn finish(edit state: State, tx: Tx, page: Int, version: Int) {
+  claim succeeds
+    == (may_edit(old state, tx, page, version)
+      and (old state).stage(page) == :draft
+      and state.layouts.has(page)
+      and every id: Text {
+        if state.shows(page, id) { state.consents(id) }
+      })
+
+  claim if succeeds { has_moved(old state, state, page, :finished) }
+
   layout = error.found(state.layouts.get(page))
   history.check_version(state, page, version)
   if state.stage(page) != :draft {
@@ -56,7 +99,9 @@ pub fn finish(edit state: State, tx: Tx, page: Int, version: Int) {
 }
 
 pub fn sign_off(edit state: State, tx: Tx, page: Int, version: Int, take note: Note?) {
-  claim if succeeds { version == (old state).version(page) }
+  claim succeeds
+    == (may_review(old state, tx, page, version) and (old state).stage(page) == :finished)
+  claim if succeeds { has_moved(old state, state, page, :signed_off) }
 
   access.check_adviser(tx)
   _ = error.found(state.layouts.get(page))
@@ -70,6 +115,9 @@ pub fn sign_off(edit state: State, tx: Tx, page: Int, version: Int, take note: N
 
 // Sends a page back to its editors. If it was released, that flags it for recall.
 pub fn reopen(edit state: State, tx: Tx, page: Int, version: Int, take note: Note?) {
+  claim succeeds == (may_review(old state, tx, page, version) and (old state).stage(page) != :draft)
+  claim if succeeds { has_moved(old state, state, page, :draft) }
+
   access.check_adviser(tx)
   _ = error.found(state.layouts.get(page))
   history.check_version(state, page, version)
