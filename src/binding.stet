@@ -46,6 +46,7 @@ pub spec fn Binding.is_in_signature(self, page: Int, signature: Int) -> Bool {
 pub fn Binding.pages_of_signature(self, signature: Int) -> List<Int> {
   require @has_signature(signature)
   claim every page: Int { result.has(page) == @is_in_signature(page, signature) }
+  claim result.all_distinct(page => page)
 
   var pages = List<Int>()
   first = (signature - 1) * @signature_size + 1

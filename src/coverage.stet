@@ -15,18 +15,28 @@ pub spec fn is_short(state: State, id: Str) -> Bool {
     and pages_tagged(state, id) < (student.own_minimum else state.minimum)
 }
 
+// The list has each student who is short once, with their own name and numbers, and nobody else.
+pub spec fn says_who_is_short(state: State, list: [Shortfall]) -> Bool {
+  (every short in list { is_short(state, short.id) and is_accurate(state, short) })
+    and (every id: Text {
+      if is_short(state, id) { list.any(short => short.id == id) }
+    })
+    and list.all_distinct(short => short.id)
+}
+
+spec fn is_accurate(state: State, short: Shortfall) -> Bool {
+  state.students.row(short.id) is some(student)
+    and short.name == student.name
+    and short.appearances == pages_tagged(state, short.id)
+    and short.minimum == (student.own_minimum else state.minimum)
+}
+
 pub fn appearances(state: State, id: Str) -> Int { state.layouts.count_by(it => it.student, id) }
 
 pub fn minimum_for(state: State, student: Student) -> Int { student.own_minimum else state.minimum }
 
 pub fn shortfalls(state: State) -> List<Shortfall> {
-  claim every short in result {
-    is_short(state, short.id) and short.appearances == pages_tagged(state, short.id)
-  }
-
-  claim every id: Text {
-    if is_short(state, id) { result.any(short => short.id == id) }
-  }
+  claim says_who_is_short(state, result)
 
   state.students.all().to_list().filter_map(((id, student)) => {
     (count, minimum) = (appearances(state, id), minimum_for(state, student))

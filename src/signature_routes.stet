@@ -50,11 +50,18 @@ data Refusal is Json {
   short: List<Shortfall>,
 }
 
+fn refusal_body(blocked: Blocked) -> Text {
+  claim json.try_decode<Refusal>(result) is some(refusal)
+    and refusal.pages_not_signed_off == blocked.pages_not_signed_off
+    and refusal.short == blocked.short
+
+  json.encode(Refusal { pages_not_signed_off: blocked.pages_not_signed_off, short: blocked.short })
+}
+
 fn release(adviser: Adviser, request: Request, number: Int) -> Response {
   database.write(request, adviser, (state, tx) => {
     signatures.release(edit state, tx, number) catch Blocked(blocked) {
-      Blocked { pages_not_signed_off, short } = blocked
-      return http.json(409, json.encode(Refusal { pages_not_signed_off, short }))
+      return http.json(409, refusal_body(blocked))
     }
 
     http.json_of(200, signature_view(state, number))

@@ -21,12 +21,27 @@ spec fn is_covered(state: State) -> Bool {
   every id: Text { not coverage.is_short(state, id) }
 }
 
+// The refusal names just the students and the pages that are in the way, each of them once.
+pub spec fn explains(state: State, signature: Int, pages: [Int], short: [Shortfall]) -> Bool {
+  coverage.says_who_is_short(state, short)
+    and pages.all_distinct(page => page)
+    and every page: Int {
+      pages.has(page)
+        == (state.binding.is_in_signature(page, signature)
+          and state.stage(page) is not :signed_off | :released)
+    }
+}
+
 // A signature with a reopened page is released again in the same way. Its other pages are still
 // released, and stay as they are.
 pub fn release(edit state: State, tx: Tx, signature: Int) {
   claim if succeeds { is_ready(old state, signature) and is_covered(old state) }
   claim if fails Blocked(_) {
     not (is_ready(old state, signature) and is_covered(old state))
+  }
+
+  claim if fails Blocked(blocked) {
+    explains(old state, signature, blocked.pages_not_signed_off, blocked.short)
   }
 
   // An adviser is refused for no other reason, unless there's nothing to release.

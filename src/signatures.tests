@@ -1,7 +1,8 @@
+import json
 import tasks
 import server/scenarios
 import ./desk {
-  act, adviser, approve, consenting_student, open_desk, put_consent, put_page, refusal,
+  act, adviser, approve, consenting_student, new_student, open_desk, put_consent, put_page, refusal,
   send_release, set_book, stage_of, stages, with_server,
 }
 
@@ -40,6 +41,26 @@ test "a refusal says who is short, and a draft in another signature makes up for
 
     expect put_page(editor, 7, [bo]).status() == 200
     expect send_release(adviser(), 1).status() == 200
+  })
+}
+
+test "a refusal lists each student who is short once, with their own minimum, even if names tie" {
+  with_server(() => {
+    editor = open_desk()
+    ids = ["Ann", "Ann", "Bo", "Cy"].map(name => consenting_student(name))
+    _ = new_student("Di")
+    expect set_book(adviser(), 8, 4, minimum: 2).status() == 200
+    expect adviser().put("/students/{ids[1]}/minimum", `{"minimum":3}`).status() == 200
+    expect put_consent(adviser(), ids[3], false).status() == 200
+    approve(editor, 1, [ids[0], ids[1], ids[2]])
+    approve(editor, 3, [ids[1], ids[2]])
+
+    blocked = send_release(adviser(), 1)
+    expect blocked.json_at("pages_not_signed_off") == "[2,4]"
+    expect blocked.json_at("short") == json.encode([
+      Shortfall { id: ids[0], name: "Ann", appearances: 1, minimum: 2 },
+      Shortfall { id: ids[1], name: "Ann", appearances: 2, minimum: 3 },
+    ])
   })
 }
 

@@ -153,6 +153,10 @@ pub spec fn State.shows(self, page: Int, student: Str) -> Bool {
 pub fn State.pages_showing(self, student: Str) -> List<Int> {
   claim every page: Int { result.has(page) == @shows(page, student) }
 
+  // Coverage counts the index's rows, so this makes that a count of the pages, each of them once.
+  claim result.all_distinct(page => page)
+    and result.size == @layouts.rows_with(it => it.student, student).size()
+
   @layouts.all_with_key(it => it.student, student).keys()
 }
 
