@@ -24,6 +24,7 @@
    exactly who is short.
 6. No page lies outside the page budget.
 7. Every change to a page is in its history, which is never rewritten.
+8. A student who is tagged on a page is on the roster, so their consent can always be withdrawn.
 
 ## Other rules
 - A new book has a budget of 0, so nothing can be laid out until an adviser sets one.
@@ -38,7 +39,6 @@
 - While a page is recalled, the rest of its signature stays released, and needs no new signoff.
 - A change that leaves a student short isn't refused, and recalls nothing. It blocks later releases,
   including that of a recalled signature, until the student is added or their minimum is lowered.
-- A student can be removed from the roster only when no page is tagged with them.
 - A student's record keeps only the latest decision on consent, with who recorded it and when.
 - Every editor and adviser can read the whole book, the roster and each student's consent.
 - Limits: 1,000 pages, 64 to a signature, 5,000 students, 1,000 editors, 1,000 tags and 10,000 bytes

@@ -49,13 +49,17 @@ pub State is saved_state.Stored {
     )
     proved require kept_consent
 
+    kept_roster = tx.keeps_rule("a tagged student stays on the roster", keeps_roster(before, after))
+    proved require kept_roster
+
     kept_history =
       tx.keeps_rule("every change to a page stays in its history", keeps_history(before, after))
     proved require kept_history
 
-    // Those only look at the rows that changed. This is about the whole book, and never runs.
+    // Those only look at the rows that changed. These are about the whole book, and never run.
     if not tx.skips_proof {
       proved require if before.is_sound() { after.is_sound() }
+      proved require if before.knows_everyone_tagged() { after.knows_everyone_tagged() }
     }
   }
 }
@@ -69,7 +73,19 @@ spec fn State.is_sound(self) -> Bool {
   }
 }
 
-pub proof fn new_state_is_sound() { claim State {}.is_sound() }
+// Whoever is pictured is on the roster, where their consent can be withdrawn.
+spec fn State.knows_everyone_tagged(self) -> Bool {
+  every page: Int {
+    every student: Text {
+      if @shows(page, student) { @students.row(student) is not none }
+    }
+  }
+}
+
+pub proof fn new_state_is_sound() {
+  claim State {}.is_sound()
+  claim State {}.knows_everyone_tagged()
+}
 
 fn keeps_budget(before: State, after: State) -> Bool {
   binding = after.binding
@@ -141,6 +157,16 @@ fn keeps_consent(before: State, after: State) -> Bool {
     and after.students.all_changes(before.students, (id, _, _) => {
       has_lost_consent = before.consents(id) and not after.consents(id)
       not has_lost_consent or after.pages_showing(id).all(page => after.stage(page) == :draft)
+    })
+}
+
+fn keeps_roster(before: State, after: State) -> Bool {
+  after.layouts.all_changes(before.layouts, (_, _, later) => {
+    layout = later else return true
+    layout.students.all(id => after.students.has(id))
+  })
+    and after.students.all_changes(before.students, (id, _, _) => {
+      after.students.has(id) or after.pages_showing(id).is_empty()
     })
 }
 

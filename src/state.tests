@@ -169,6 +169,17 @@ test "a withdrawal leaves no page closed" {
   expect broken == consent_rule
 }
 
+test "a tagged student stays on the roster" {
+  broken = broken_rule(small_book(), adviser_role, state => if each(true, false) {
+    state.students.remove("bo")
+  } else {
+    state.layouts.put(1, showing(["ann", "nobody"]))
+    state.move(1, :draft)
+  })
+
+  expect broken == "a tagged student stays on the roster"
+}
+
 type Lapse = silent_edit | silent_finish | erased_entry
 
 test "every change to a page stays in its history" {

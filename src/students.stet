@@ -33,6 +33,12 @@ pub fn set_minimum(edit state: State, tx: Tx, id: Str, minimum: Minimum?) {
 
 // A student who is still pictured has to stay, or their consent could never be withdrawn.
 pub fn remove(edit state: State, tx: Tx, id: Str) {
+  claim succeeds
+    == (tx.role >= access.adviser_role
+      and (old state).students.has(id)
+      and every page: Int { not state.shows(page, id) })
+  claim if succeeds { not state.students.has(id) }
+
   access.check_adviser(tx)
   _ = error.found(state.students.get(id))
   if not state.pages_showing(id).is_empty() {
