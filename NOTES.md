@@ -18,7 +18,8 @@
 2. A signature goes to the printer whole, and only when every page in it is finished and signed off
    just as it stands.
 3. No page that's finished, signed off or released shows a student who doesn't consent.
-4. Withdrawing consent reopens every page that shows the student, and no other. A released page
+4. Withdrawing consent reopens every page that shows the student, and no other. Nothing else that's
+   done to the roster, the settings, the editors or the spreads changes a page. A released page
    never reopens or changes without a recall flag, which stays until it's released again.
 5. Nothing is released while a consenting student is below their minimum, and the refusal says
    exactly who is short.

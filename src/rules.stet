@@ -56,6 +56,12 @@ pub State is saved_state.Stored {
       tx.keeps_rule("every change to a page stays in its history", keeps_history(before, after))
     proved require kept_history
 
+    kept_others = tx.keeps_rule(
+      "a change to the rest of the book leaves pages alone, but for those of a withdrawn student",
+      changes_only_pages(before, after) or spares_other_pages(before, after),
+    )
+    proved require kept_others
+
     // Those only look at the rows that changed. These are about the whole book, and never run.
     if not tx.skips_proof {
       proved require if before.is_sound() { after.is_sound() }
@@ -182,4 +188,30 @@ fn keeps_history(before: State, after: State) -> Bool {
 fn is_recorded(before: State, after: State, page: Int) -> Bool {
   version = after.version(page)
   version > before.version(page) and after.history.get((page, version))?.stage == after.stage(page)
+}
+
+fn changes_only_pages(before: State, after: State) -> Bool {
+  after.binding == before.binding
+    and after.minimum == before.minimum
+    and after.students.all_changes(before.students, (_, _, _) => false)
+    and after.editors.all_changes(before.editors, (_, _, _) => false)
+    and after.spreads.all_changes(before.spreads, (_, _, _) => false)
+}
+
+fn spares_other_pages(before: State, after: State) -> Bool {
+  after.layouts.all_changes(before.layouts, (_, _, _) => false)
+    and after.statuses.all_changes(
+      before.statuses,
+      (page, _, _) => is_reopened_by_withdrawal(before, after, page),
+    )
+}
+
+// The page's history says whose withdrawal it was, which saves looking up each of its tags.
+fn is_reopened_by_withdrawal(before: State, after: State, page: Int) -> Bool {
+  entry = after.history.get((page, after.version(page))) else return false
+  id = entry.student else return false
+  after.stage(page) == :draft
+    and after.layouts.read(page, layout => layout.students.has(id)) == true
+    and before.students.get(id)?.consent != :withdrawn
+    and after.students.get(id)?.consent == :withdrawn
 }

@@ -30,9 +30,15 @@ fn small_book() -> State {
 fn showing(students: [Text]) -> Layout { Layout { content: "", students: copy students } }
 
 // Sets a page's stage, with the history that the rules ask for.
-fn State.move(edit self, page: Int, stage: Stage, needs_recall: Bool = false) {
+fn State.move(
+  edit self,
+  page: Int,
+  stage: Stage,
+  needs_recall: Bool = false,
+  take student: Text? = none,
+) {
   (version, by) = (@version(page) + 1, Author { id: "eli", name: "Eli" })
-  entry = Entry { action: :laid_out, stage, by, at: Moment.epoch() }
+  entry = Entry { action: :laid_out, stage, by, at: Moment.epoch(), student }
   @history.insert((page, version), entry)
   @statuses.put(page, Status { stage, version, needs_recall })
 }
@@ -190,4 +196,48 @@ test "every change to a page stays in its history" {
   })
 
   expect broken == "every change to a page stays in its history"
+}
+
+const others_rule =
+  "a change to the rest of the book leaves pages alone, but for those of a withdrawn student"
+
+type Bystander = rename | own_minimum | minimum | budget | editors | title
+
+test "nothing but a withdrawal reopens or recalls a page as a side effect" {
+  (stage, change) = (each(Stage.signed_off, :released), each(Bystander.all))
+  broken = broken_rule(first_signature_at(stage), adviser_role, state => {
+    match change {
+      :rename => state.students.put("ann", Student { name: "Anne", consent: :granted })
+      :own_minimum =>
+        state.students.put("ann", Student { name: "ann", consent: :granted, own_minimum: 9 })
+      :minimum => state.minimum = 9
+      :budget => state.binding = Binding { page_budget: 6, signature_size: 2 }
+      :editors => state.editors.put("eli", Editor { name: "Eli", token_hash: "" })
+      :title => state.spreads.put(0, Spread { title: "Sports" })
+    }
+
+    state.move(1, :draft, needs_recall: stage == :released, student: "ann")
+  })
+
+  expect broken == others_rule
+}
+
+fn State.withdraw_ann(edit self) {
+  @students.put("ann", Student { name: "ann", consent: :withdrawn })
+  for page in [1, 3] { @move(page, :draft, student: "ann") }
+}
+
+test "a withdrawal reopens no other student's page, and takes nobody off a page" {
+  before = first_signature_at(:signed_off)
+  expect broken_rule(before, adviser_role, state => state.withdraw_ann()) is none
+  broken = broken_rule(before, adviser_role, state => {
+    state.withdraw_ann()
+    if each(true, false) {
+      state.move(2, :draft, student: each("ann", "bo"))
+    } else {
+      state.layouts.put(1, showing(["ann", "bo"]))
+    }
+  })
+
+  expect broken == others_rule
 }
