@@ -43,7 +43,12 @@ pub fn withdraw(edit state: State, tx: Tx, id: Str) {
   student = error.found(state.students.get(id))
   if student.consent == :withdrawn { return }
   record(edit state, tx, id, :withdrawn)
-  for page in state.pages_showing(id) {
+  pages = state.pages_showing(id)
+  for done, page in pages {
+    invariant every i in done..pages.size {
+      identical(state.statuses.row(pages[i]), (old state).statuses.row(pages[i]))
+    }
+
     invariant every other: Int {
       (earlier, later) = ((old state).status(other), state.status(other))
       later == earlier

@@ -62,6 +62,12 @@ pub State is saved_state.Stored {
     )
     proved require kept_others
 
+    kept_records = tx.keeps_rule(
+      "a record says what was really done, by whom and when",
+      has_true_entries(before, after, tx) and has_true_consent_records(before, after, tx),
+    )
+    proved require kept_records
+
     // Those only look at the rows that changed. These are about the whole book, and never run.
     if not tx.skips_proof {
       proved require if before.is_sound() { after.is_sound() }
@@ -214,4 +220,40 @@ fn is_reopened_by_withdrawal(before: State, after: State, page: Int) -> Bool {
     and after.layouts.read(page, layout => layout.students.has(id)) == true
     and before.students.get(id)?.consent != :withdrawn
     and after.students.get(id)?.consent == :withdrawn
+}
+
+table leads_to(action: Action) -> Stage {
+  :cleared                                     => :empty
+  :laid_out or :reopened or :consent_withdrawn => :draft
+  :finished                                    => :finished
+  :signed_off                                  => :signed_off
+  :released                                    => :released
+}
+
+// Each new entry is the one for its page's next version.
+fn has_true_entries(before: State, after: State, tx: Tx) -> Bool {
+  after.history.all_changes(before.history, ((page, version), _, later) => {
+    entry = later else return false
+    status = after.status(page)
+    version == status.version
+      and version - 1 == before.version(page)
+      and entry.stage == status.stage
+      and entry.needs_recall == status.needs_recall
+      and leads_to(entry.action) == status.stage
+      and entry.by.id == tx.user_id
+      and entry.at == tx.now
+  })
+}
+
+fn has_true_consent_records(before: State, after: State, tx: Tx) -> Bool {
+  after.students.all_changes(before.students, (_, earlier, later) => {
+    student = later else return true
+    if student.consent == (earlier?.consent else :pending) {
+      student.consent_recorded == earlier?.consent_recorded
+    } else {
+      student.consent_recorded is some(recorded)
+        and recorded.by.id == tx.user_id
+        and recorded.at == tx.now
+    }
+  })
 }

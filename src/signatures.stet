@@ -79,6 +79,7 @@ pub fn release(edit state: State, tx: Tx, signature: Int) {
 }
 
 fn mark_released(edit state: State, tx: Tx, pages: [Int]) {
+  proved require pages.all_distinct(page => page)
   claim every page: Int {
     if pages.has(page) {
       state.stage(page) == :released
@@ -87,5 +88,11 @@ fn mark_released(edit state: State, tx: Tx, pages: [Int]) {
     }
   }
 
-  for page in pages { history.record(edit state, tx, page, :released, :released) }
+  for done, page in pages {
+    invariant every i in done..pages.size {
+      identical(state.statuses.row(pages[i]), (old state).statuses.row(pages[i]))
+    }
+
+    history.record(edit state, tx, page, :released, :released)
+  }
 }

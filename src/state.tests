@@ -2,9 +2,12 @@
 // would notice if a rule were weakened or removed.
 import ./access { editor_role }
 
+// Every change here is made by Eli, in one role or the other.
+const eli = Author { id: "eli", name: "Eli" }
+
 // Returns the name of the first rule that this edit breaks.
 fn broken_rule(before: State, role: Int, make_edit: fn(edit State)) -> Text? {
-  var after = copy before, tx = saved_state.fake_tx("someone", Moment.epoch(), role)
+  var after = copy before, tx = saved_state.fake_tx("eli", Moment.epoch(), role)
   make_edit(edit after)
   saved_state.run_rules(before, after, edit tx)
   broken = try tx.broken_rule
@@ -37,8 +40,9 @@ fn State.move(
   needs_recall: Bool = false,
   take student: Text? = none,
 ) {
-  (version, by) = (@version(page) + 1, Author { id: "eli", name: "Eli" })
-  entry = Entry { action: :laid_out, stage, by, at: Moment.epoch(), student }
+  (version, by) = (@version(page) + 1, eli)
+  action = Action.all.first_where(action => leads_to(action) == stage) else panic("no such action")
+  entry = Entry { action, stage, needs_recall, by, at: Moment.epoch(), student }
   @history.insert((page, version), entry)
   @statuses.put(page, Status { stage, version, needs_recall })
 }
@@ -223,7 +227,8 @@ test "nothing but a withdrawal reopens or recalls a page as a side effect" {
 }
 
 fn State.withdraw_ann(edit self) {
-  @students.put("ann", Student { name: "ann", consent: :withdrawn })
+  recorded = Recorded { by: eli, at: Moment.epoch() }
+  @students.put("ann", Student { name: "ann", consent: :withdrawn, consent_recorded: recorded })
   for page in [1, 3] { @move(page, :draft, student: "ann") }
 }
 
@@ -240,4 +245,47 @@ test "a withdrawal reopens no other student's page, and takes nobody off a page"
   })
 
   expect broken == others_rule
+}
+
+const records_rule = "a record says what was really done, by whom and when"
+
+type Forgery = author | time | action | flag | extra_entry
+
+test "a history entry is true" {
+  broken = broken_rule(small_book(), editor_role, state => {
+    state.move(1, :finished)
+    var entry = state.history.get((1, 2)) else panic("the move made an entry")
+    match each(Forgery.all) {
+      :author => entry.by.id = "rivera"
+      :time => entry.at += 1s
+      :action => entry.action = :signed_off
+      :flag => entry.needs_recall = true
+      :extra_entry => state.history.insert((2, 2), entry)
+    }
+
+    state.history.put((1, 2), entry)
+  })
+
+  expect broken == records_rule
+}
+
+test "consent isn't granted without a record of who did it and when" {
+  var before = small_book()
+  before.students.put("cy", Student { name: "Cy" })
+  true_record = Recorded { by: eli, at: Moment.epoch() }
+  recorded: Recorded? = each(
+    none,
+    true_record,
+    Recorded { ..true_record, at: Moment.epoch() + 1s },
+    Recorded { ..true_record, by: Author { id: "rivera", name: "Eli" } },
+  )
+  broken = broken_rule(before, adviser_role, state => {
+    state.students.put(each("cy", "new"), Student {
+      name: "Cy",
+      consent: :granted,
+      consent_recorded: recorded,
+    })
+  })
+
+  if recorded == true_record { expect broken is none } else { expect broken == records_rule }
 }
