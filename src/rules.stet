@@ -72,31 +72,12 @@ pub State is saved_state.Stored {
     if not tx.skips_proof {
       proved require if before.is_sound() { after.is_sound() }
       proved require if before.knows_everyone_tagged() { after.knows_everyone_tagged() }
+      proved require if before.is_in_budget() { after.is_in_budget() }
+      proved require if before.has_pages_in_place() { after.has_pages_in_place() }
+      proved require if before.has_sent_whole_signatures() { after.has_sent_whole_signatures() }
+      proved require if before.has_full_history() { after.has_full_history() }
     }
   }
-}
-
-// Whoever is pictured on a page that has left its editors' hands consents to it.
-spec fn State.is_sound(self) -> Bool {
-  every page: Int {
-    every student: Text {
-      if @shows(page, student) and @stage(page) != :draft { @consents(student) }
-    }
-  }
-}
-
-// Whoever is pictured is on the roster, where their consent can be withdrawn.
-spec fn State.knows_everyone_tagged(self) -> Bool {
-  every page: Int {
-    every student: Text {
-      if @shows(page, student) { @students.row(student) is not none }
-    }
-  }
-}
-
-pub proof fn new_state_is_sound() {
-  claim State {}.is_sound()
-  claim State {}.knows_everyone_tagged()
 }
 
 fn keeps_budget(before: State, after: State) -> Bool {

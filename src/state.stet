@@ -1,5 +1,5 @@
 // The stored data. Each change is synced to disk before its response is sent.
-part rules
+part invariants, rules
 
 import error
 import json { Json }

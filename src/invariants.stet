@@ -1,0 +1,71 @@
+// What's true of the whole book at all times. A new book starts out this way, and `State.rules`
+// has every change prove that it stays so. None of this runs.
+part of state
+
+pub proof fn new_state_is_sound() {
+  claim State {}.is_sound()
+  claim State {}.knows_everyone_tagged()
+  claim State {}.is_in_budget()
+  claim State {}.has_pages_in_place()
+  claim State {}.has_sent_whole_signatures()
+  claim State {}.has_full_history()
+}
+
+// Whoever is pictured on a page that has left its editors' hands consents to it.
+spec fn State.is_sound(self) -> Bool {
+  every page: Int {
+    every student: Text {
+      if @shows(page, student) and @stage(page) != :draft { @consents(student) }
+    }
+  }
+}
+
+// Whoever is pictured is on the roster, where their consent can be withdrawn.
+spec fn State.knows_everyone_tagged(self) -> Bool {
+  every page: Int {
+    every student: Text {
+      if @shows(page, student) { @students.row(student) is not none }
+    }
+  }
+}
+
+// This covers a recalled page that has been cleared, which the printer still has.
+spec fn State.is_in_budget(self) -> Bool {
+  @has_spreads_within(@binding.page_budget) and @has_pages_within(@binding.page_budget)
+}
+
+// No page is shown as empty while it has tags, or as further along with nothing on it. And no page
+// outlasts its spread.
+spec fn State.has_pages_in_place(self) -> Bool {
+  every page: Int {
+    if @layouts.row(page) is not none {
+      page >= 1 and @stage(page) != :empty and @spreads.row(page / 2) is not none
+    } else {
+      @stage(page) == :empty
+    }
+  }
+}
+
+// The printer never has part of a sheet.
+spec fn State.has_sent_whole_signatures(self) -> Bool {
+  every signature: Int {
+    every page: Int {
+      every other: Int {
+        if @binding.is_in_signature(page, signature)
+            and @binding.is_in_signature(other, signature)
+            and @is_at_printer(page) {
+          @is_at_printer(other)
+        }
+      }
+    }
+  }
+}
+
+// A page's history has no gaps, and no entry from its future that would block the next change.
+spec fn State.has_full_history(self) -> Bool {
+  every page: Int {
+    @version(page) >= 0 and every version: Int {
+      (@history.row((page, version)) is not none) == (1 <= version <= @version(page))
+    }
+  }
+}
