@@ -44,6 +44,14 @@ pub fn put_spread(edit state: State, number: Int, take spread: Spread) {
 }
 
 pub fn remove_spread(edit state: State, number: Int) {
+  claim succeeds
+    == ((old state).spreads.has(number)
+      and state.layouts.row(2 * number) is none
+      and state.layouts.row(2 * number + 1) is none)
+  claim if succeeds {
+    not state.spreads.has(number) and state.spreads.differs_only_at((old state).spreads, number)
+  }
+
   _ = error.found(state.spreads.get(number))
   if state.layouts.has(2 * number) or state.layouts.has(2 * number + 1) {
     fail error.conflict("Clear the spread's pages first.", code: "spread_not_empty")

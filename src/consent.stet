@@ -5,8 +5,17 @@ import ./access
 import ./history
 import ./state { Consent, Recorded, State }
 
+// Nobody else's row has changed, and nor has this student's name or minimum.
+spec fn changes_only_consent(before: State, after: State, id: Str) -> Bool {
+  after.students.differs_only_at(before.students, id)
+    and after.students.row(id)?.name == before.students.row(id)?.name
+    and after.students.row(id)?.own_minimum == before.students.row(id)?.own_minimum
+}
+
 pub fn grant(edit state: State, tx: Tx, id: Str) {
+  claim succeeds == (tx.role >= access.adviser_role and (old state).students.has(id))
   claim if succeeds { state.consents(id) }
+  claim changes_only_consent(old state, state, id)
   claim identical(state.statuses, (old state).statuses)
 
   access.check_adviser(tx)
@@ -18,6 +27,7 @@ pub fn withdraw(edit state: State, tx: Tx, id: Str) {
   // An adviser's withdrawal is never refused.
   claim succeeds == (tx.role >= access.adviser_role and (old state).students.has(id))
   claim if succeeds { not state.consents(id) }
+  claim changes_only_consent(old state, state, id)
 
   // Every page that shows the student reopens, and no others do.
   claim if succeeds and (old state).consents(id) {

@@ -6,8 +6,19 @@ import ./state { Minimum, Name, State, Student }
 
 const max_students = 5_000
 
+spec fn may_change(state: State, tx: Tx, id: Str) -> Bool {
+  tx.role >= access.adviser_role and state.students.has(id)
+}
+
 // Returns the new student's id.
 pub fn add(edit state: State, edit tx: Tx, take student: Student) -> Text {
+  claim succeeds == (old tx.role >= access.adviser_role and (old state).students.size() < 5_000)
+  claim if succeeds {
+    state.students.row(result) == old student
+      and not (old state).students.has(result)
+      and state.students.differs_only_at((old state).students, result)
+  }
+
   access.check_adviser(tx)
   if state.students.size() >= max_students {
     fail error.conflict("The roster is full.", code: "roster_full")
@@ -19,12 +30,24 @@ pub fn add(edit state: State, edit tx: Tx, take student: Student) -> Text {
 }
 
 pub fn rename(edit state: State, tx: Tx, id: Str, name: Name) {
+  claim succeeds == may_change(old state, tx, id)
+  claim if succeeds and (old state).students.row(id) is some(earlier) {
+    state.students.row(id) == Student { ..earlier, name }
+      and state.students.differs_only_at((old state).students, id)
+  }
+
   access.check_adviser(tx)
   if not state.students.update(id, student => { student.name = name }) { fail error.not_found() }
 }
 
 // With none, the book's minimum applies.
 pub fn set_minimum(edit state: State, tx: Tx, id: Str, minimum: Minimum?) {
+  claim succeeds == may_change(old state, tx, id)
+  claim if succeeds and (old state).students.row(id) is some(earlier) {
+    state.students.row(id) == Student { ..earlier, own_minimum: minimum }
+      and state.students.differs_only_at((old state).students, id)
+  }
+
   access.check_adviser(tx)
   if not state.students.update(id, student => { student.own_minimum = minimum }) {
     fail error.not_found()
@@ -34,10 +57,10 @@ pub fn set_minimum(edit state: State, tx: Tx, id: Str, minimum: Minimum?) {
 // A student who is still pictured has to stay, or their consent could never be withdrawn.
 pub fn remove(edit state: State, tx: Tx, id: Str) {
   claim succeeds
-    == (tx.role >= access.adviser_role
-      and (old state).students.has(id)
-      and every page: Int { not state.shows(page, id) })
-  claim if succeeds { not state.students.has(id) }
+    == (may_change(old state, tx, id) and every page: Int { not state.shows(page, id) })
+  claim if succeeds {
+    not state.students.has(id) and state.students.differs_only_at((old state).students, id)
+  }
 
   access.check_adviser(tx)
   _ = error.found(state.students.get(id))
