@@ -1,114 +1,162 @@
-// Runs generated steps on the real server and on a plain model of SPEC.md and NOTES.md, which calls
-// none of the server's code. The book has two signatures of two pages, and two students.
-import json
+// Runs generated steps on the real server and on the model in plain_book.tests, and compares them.
+import json { Json }
 import server/scenarios { Reply, TestClient, kill, start }
 import ./desk {
-  act, adviser, consenting_student, new_editor, put_consent, put_page, send_release, set_book,
+  act, adviser, new_editor, new_student, put_consent, put_page, refusal, send_release, set_book,
   start_spread, with_server,
 }
+import ./plain_book {
+  Book, Consent, Event, facing_pages, last_page, Member, Move, Refusals, Short, Stage, the_adviser,
+}
 
-type Page = Int where 1 <= it <= 4
-type Signature = Int where 1 <= it <= 2
+with scenarios
+
+// Some of these lie outside the budget, whatever it is.
+type Page = Int where 1 <= it <= last_page
+type Spread = Int where 0 <= it <= 4
+type Signature = Int where 1 <= it <= 4
 type Small = Int where 0 <= it <= 2
-type Pupil = ann | bo
+type Pupil = ann | bo | cy | di
+type Cast = List<Pupil> where it.size <= 3
+type Role = editor | adviser
+
+table Shape    | budget: Int | size: Int {
+  three_of_two | 6           | 2
+  two_of_three | 6           | 3
+  two_of_four  | 8           | 4
+  four_of_two  | 8           | 2
+  two_of_two   | 4           | 2
+  one_of_three | 3           | 3
+  four_of_one  | 4           | 1
+  no_pages     | 0           | 2
+}
 
 type Step =
-  | lay_out(Page, Bool, Bool)  // whether it shows Ann, and whether it shows Bo
-  | clear(Page)
-  | finish(Page)
-  | sign_off(Page)
-  | reopen(Page)
-  | approve_all  // Finishing and signing off on every page brings a release within reach.
-  | consent(Pupil, Bool)
-  | set_minimum(Small)
+  | lay_out(Role, Page, Cast)
+  | move(Role, Page, Move)
+  | stale(Page, Move?)  // with the version before the page's own, and none for a layout
+  | approve_all         // This brings a release within reach.
   | release(Signature)
+  | consent(Pupil, Bool)
+  | own_minimum(Pupil, Small?)
+  | rename(Pupil, Pupil)  // to another's name, so that names tie
+  | leave_or_join(Pupil)
+  | set_minimum(Small)
+  | reshape(Shape)
+  | start_spread(Spread)
+  | remove_spread(Spread)
+  | strip_from(Spread)  // This brings a smaller budget within reach.
   | crash
 
 type Steps = List<Step> where it.size <= 20
 
-data Sheet { stage: Text = "empty", pupils: List<Pupil> = [], was_ever_released: Bool = false }
+// `ids` has each pupil's latest id, even once they've left the roster.
+data Run { editor: TestClient, ids: List<Text>, book: Book }
 
-data Model {
-  editor: TestClient,
-  ids: List<Text>,
-  sheets: List<Sheet> = List.filled(4, Sheet {}),
-  consents: List<Bool> = [true, true],
-  minimum: Int = 0,
-}
-
-fn expect_outcome(reply: Reply, is_allowed: Bool, refused_with: Int = 409) {
-  expect reply.status() == if is_allowed { 200 } else { refused_with }
-}
-
-// Sends a page's action, which should move it to the stage `to` if it's allowed.
-fn Model.move(edit self, client: TestClient, page: Int, action: Str, is_allowed: Bool, to: Str) {
-  refused_with = if @sheets[page - 1].stage == "empty" { 404 } else { 409 }
-  expect_outcome(act(client, page, action), is_allowed, refused_with)
-  if is_allowed { @sheets[page - 1].stage = to }
-}
-
-fn Model.stage(self, page: Int) -> Text { @sheets[page - 1].stage }
-
-fn Model.release(edit self, signature: Int) {
-  pages = [2 * signature - 1, 2 * signature]
-  unready = pages.filter(page => @stage(page) != "signed_off" and @stage(page) != "released")
-  short = Pupil.all.filter(pupil => {
-    @consents[Int(pupil)] and @sheets.count(sheet => sheet.pupils.has(pupil)) < @minimum
-  })
-
-  reply = send_release(adviser(), signature)
-  if pages.all(page => @stage(page) == "released") { return expect_outcome(reply, false) }
-  expect_outcome(reply, unready.is_empty() and short.is_empty())
-  if reply.status() == 200 {
-    for page in pages {
-      @sheets[page - 1] = Sheet { ..@sheets[page - 1], stage: "released", was_ever_released: true }
-    }
+fn expect_outcome(reply: Reply, refusals: Refusals, success: Int = 200) {
+  if refusals.is_empty() {
+    expect reply.status() == success
   } else {
-    expect reply.json_at("pages_not_signed_off") == json.encode(unready)
-    expect reply.int_at("short.size") == short.size
-    for i, pupil in short { expect reply.text_at("short.{i}.name") == pupil.name }
+    expect reply.status() >= 400 and refusals.has(refusal(reply))
   }
 }
 
-fn Model.run(edit self, step: Step) {
+fn Run.id(self, pupil: Pupil) -> Text { @ids[Int(pupil)] }
+fn Run.version(self, page: Int) -> Int { @book.sheets[page].events.size }
+
+fn Run.client(self, role: Role) -> TestClient {
+  if role == :editor { @editor } else { adviser() }
+}
+
+fn Role.person(self) -> Text {
+  if self == :editor { "Eli" } else { the_adviser }
+}
+
+fn Run.lay_out(edit self, role: Role, page: Int, version: Int, cast: [Pupil]) {
+  tags = cast.map(pupil => @id(pupil))
+  reply = put_page(@client(role), page, tags, version)
+  expect_outcome(reply, @book.lay_out(role.person(), page, version, tags))
+}
+
+fn Run.move(edit self, role: Role, page: Int, version: Int, move: Move) {
+  reply = act(@client(role), page, move.name, version)
+  expect_outcome(reply, @book.move(role.person(), page, version, move))
+}
+
+fn Run.move_from(edit self, stage: Stage, role: Role, page: Int, move: Move) {
+  if @book.sheets[page].stage() == stage { @move(role, page, @version(page), move) }
+}
+
+fn Run.configure(edit self, budget: Int, size: Int, minimum: Int) {
+  expect_outcome(set_book(adviser(), budget, size, minimum), @book.configure(budget, size, minimum))
+}
+
+fn Run.release(edit self, signature: Int) {
+  (reply, refusals) = (send_release(adviser(), signature), @book.release(signature))
+  expect_outcome(reply, refusals)
+  if refusals == ["409 release_blocked"] {
+    unready = @book.unready(@book.signatures()[signature - 1])
+    expect reply.json_at("pages_not_signed_off") == json.encode(unready)
+    expect reply.json_at("short") == json.encode(@book.short())
+  }
+}
+
+fn Run.join(edit self, pupil: Pupil) {
+  id = new_student(pupil.name)
+  @ids[Int(pupil)] = id
+  @book.roster.push(Member { id, name: pupil.name })
+}
+
+fn Run.take_step(edit self, step: Step) {
   match step {
-    :lay_out(page, shows_ann, shows_bo) => {
-      pupils = Pupil.all.filter(pupil => if pupil == :ann { shows_ann } else { shows_bo })
-      is_open = @stage(page) != "released"
-      expect_outcome(put_page(@editor, page, pupils.map(pupil => @ids[Int(pupil)])), is_open)
-      if is_open {
-        @sheets[page - 1] = Sheet { ..@sheets[page - 1], stage: "draft", pupils }
-      }
-    }
-    :clear(page) => {
-      is_allowed = @stage(page) != "empty" and @stage(page) != "released"
-      @move(@editor, page, "clear", is_allowed, "empty")
-      if is_allowed { @sheets[page - 1].pupils = [] }
-    }
-    :finish(page) => {
-      all_consent = @sheets[page - 1].pupils.all(pupil => @consents[Int(pupil)])
-      @move(@editor, page, "finish", @stage(page) == "draft" and all_consent, "finished")
-    }
-    :sign_off(page) => @move(adviser(), page, "signoff", @stage(page) == "finished", "signed_off")
-    :reopen(page) => {
-      @move(adviser(), page, "reopen", @stage(page) != "empty" and @stage(page) != "draft", "draft")
-    }
-    :approve_all => for page in 1..=4 {
-      @run(:finish(page))
-      @run(:sign_off(page))
-    }
-    :consent(pupil, granted) => {
-      expect_outcome(put_consent(adviser(), @ids[Int(pupil)], granted), true)
-      @consents[Int(pupil)] = granted
-      for edit sheet in @sheets {
-        if not granted and sheet.pupils.has(pupil) { sheet.stage = "draft" }
-      }
-    }
-    :set_minimum(minimum) => {
-      expect_outcome(set_book(adviser(), 4, 2, minimum), true)
-      @minimum = minimum
+    :lay_out(role, page, cast) => @lay_out(role, page, @version(page), cast)
+    :move(role, page, move) => @move(role, page, @version(page), move)
+    :stale(page, some(move)) => @move(:adviser, page, @version(page) - 1, move)
+    :stale(page, none) => @lay_out(:editor, page, @version(page) - 1, [])
+    :approve_all => for page in 1..=@book.budget {
+      if @book.sheets[page].stage() == :empty { @lay_out(:editor, page, @version(page), []) }
+      @move_from(:draft, :editor, page, :finish)
+      @move_from(:finished, :adviser, page, :signoff)
     }
     :release(signature) => @release(signature)
+    :consent(pupil, granted) => {
+      id = @id(pupil)
+      expect_outcome(put_consent(adviser(), id, granted), @book.set_consent(id, granted))
+    }
+    :own_minimum(pupil, minimum) => {
+      (id, path) = (@id(pupil), "/students/{@id(pupil)}/minimum")
+      reply = match minimum {
+        some(count) => adviser().put(path, json.object().put("minimum", count).finish())
+        none => adviser().delete(path)
+      }
+
+      expect_outcome(reply, @book.change_member(id, member => { member.own_minimum = minimum }))
+    }
+    :rename(pupil, other) => {
+      id = @id(pupil)
+      reply = adviser().put("/students/{id}/name", json.object().put("name", other.name).finish())
+      expect_outcome(reply, @book.change_member(id, member => { member.name = other.name }))
+    }
+    :leave_or_join(pupil) => {
+      id = @id(pupil)
+      if @book.position(id) is none { return @join(pupil) }
+      expect_outcome(adviser().delete("/students/{id}"), @book.remove_member(id), success: 204)
+    }
+    :set_minimum(minimum) => @configure(@book.budget, @book.size, minimum)
+    :reshape(shape) => @configure(shape.budget, shape.size, @book.minimum)
+    :start_spread(spread) =>
+      expect_outcome(start_spread(@editor, spread), @book.start_spread(spread))
+    :remove_spread(spread) => {
+      expect_outcome(@editor.delete("/spreads/{spread}"), @book.remove_spread(spread), success: 204)
+    }
+    :strip_from(first) => for spread in first..=4 {
+      for page in facing_pages(spread) {
+        @move_from(:released, :adviser, page, :reopen)
+        if @book.sheets[page].stage() != :empty { @move(:editor, page, @version(page), :clear) }
+      }
+
+      @take_step(:remove_spread(spread))
+    }
     :crash => {
       kill()
       start([])
@@ -116,36 +164,170 @@ fn Model.run(edit self, step: Step) {
   }
 }
 
-fn Model.compare(self) {
-  shown = @editor.get("/signatures")
-  for i, sheet in @sheets {
-    path = "signatures.{i / 2}.pages.{i % 2}"
-    needs_recall = sheet.was_ever_released and sheet.stage != "released"
-    expect shown.text_at("{path}.stage") == sheet.stage
-    expect shown.json_at("{path}.needs_recall") == "{needs_recall}"
+// What the server's replies are read into.
+data ShownPage is Json { number: Int, version: Int, stage: Stage, needs_recall: Bool }
+data ShownSignature is Json { number: Int, status: Text, pages: List<ShownPage> }
+data ShownSpread is Json { number: Int, signatures: List<Int>, pages: List<ShownPage> }
+data ShownRecall is Json { page: Int, signature: Int, stage: Stage }
+data ShownTag is Json { id: Text, name: Text, consent: Consent }
+data ShownStudent is Json { id: Text, name: Text, consent: Consent, minimum: Int, appearances: Int }
+
+fn Run.list<T: Json + Owned>(self, path: Str, field: Str) -> List<T> {
+  json.decode<List<T>>(@editor.get(path).json_at(field))
+}
+
+fn shown_page(book: Book, number: Int) -> ShownPage {
+  sheet = book.sheets[number]
+  ShownPage {
+    number,
+    version: sheet.events.size,
+    stage: sheet.stage(),
+    needs_recall: sheet.needs_recall(),
   }
 }
 
-// Every run begins with the first signature released, and the second signed off.
-const opening: List<Step> = [
-  :lay_out(1, true, false),
-  :lay_out(2, false, true),
-  :lay_out(3, true, false),
-  :lay_out(4, false, false),
-  :approve_all,
-  :release(1),
-]
+fn status_of(book: Book, pages: [Int]) -> Text {
+  released = pages.count(page => book.sheets[page].stage() == :released)
+  if released == pages.size { return "released" }
+  if pages.any(page => book.sheets[page].was_ever_released()) { return "recalled" }
+  if book.unready(pages).is_empty() { "signed_off" } else { "in_progress" }
+}
 
-test "the server agrees with a plain model" (steps: Steps) with scenarios {
-  set_time_limit(5m)
-  with_server(() => {
-    ids = Pupil.all.map(pupil => consenting_student(pupil.name))
-    var model = Model { editor: new_editor("Eli"), ids }
-    model.run(:set_minimum(1))
-    for spread in 0..=2 { expect_outcome(start_spread(model.editor, spread), true) }
-    for step in opening + steps {
-      model.run(step)
-      model.compare()
+// This runs after every step.
+fn Run.compare(self) {
+  var signatures = List<ShownSignature>(), recalls = List<ShownRecall>()
+  for i, numbers in @book.signatures() {
+    pages = numbers.map(page => shown_page(@book, page))
+    signatures.push(ShownSignature { number: i + 1, status: status_of(@book, numbers), pages })
+    for page in pages.filter(page => page.needs_recall) {
+      recalls.push(ShownRecall { page: page.number, signature: i + 1, stage: page.stage })
     }
+  }
+
+  expect @list<ShownSignature>("/signatures", "signatures") == signatures
+  expect @list<ShownRecall>("/recalls", "recalls") == recalls
+  expect @list<Short>("/coverage", "short") == @book.short()
+  expect @list<ShownStudent>("/students", "students") == @book.roster.map(member => ShownStudent {
+    id: member.id,
+    name: member.name,
+    consent: member.consent,
+    minimum: member.own_minimum else @book.minimum,
+    appearances: @book.pages_with(member.id).size,
   })
+}
+
+// These take many requests, so they wait until the end of a run.
+fn Run.compare_details(self) {
+  var spreads = List<ShownSpread>()
+  for number in @book.spreads.keys().sorted() {
+    pages = facing_pages(number).filter(page => page <= @book.budget)
+    var signatures = List<Int>()
+    for i, held in @book.signatures() {
+      if pages.any(page => held.has(page)) { signatures.push(i + 1) }
+    }
+
+    spreads.push(ShownSpread {
+      number,
+      signatures,
+      pages: pages.map(page => shown_page(@book, page)),
+    })
+  }
+
+  expect @list<ShownSpread>("/spreads", "spreads") == spreads
+  for page, sheet in @book.sheets {
+    if sheet.events.is_empty() { continue }
+    expect @list<Event>("/pages/{page}/history", "entries") == sheet.events.reversed()
+    if page > @book.budget { continue }
+    tagged = @book.roster.filter(member => sheet.tags.has(member.id))
+    expect @list<ShownTag>("/pages/{page}", "students").sorted_by(tag => tag.id[..])
+      == tagged.map(member => ShownTag {
+        id: member.id,
+        name: member.name,
+        consent: member.consent,
+      })
+  }
+
+  for member in @book.roster {
+    (shown, pages) = (@editor.get("/students/{member.id}"), @book.pages_with(member.id))
+    expect shown.json_at("pages") == json.encode(pages)
+    expect shown.json_at("recalled_pages")
+      == json.encode(pages.filter(page => @book.sheets[page].needs_recall()))
+  }
+}
+
+// Ann and Bo consent, and so does Di, who is on no page and is let off the minimum. Cy's consent
+// was never recorded. Every page is signed off, and each signature in `released` is at the printer.
+fn opening(shape: Shape, released: [Signature]) -> List<Step> {
+  var steps: List<Step> = [
+    :reshape(shape),
+    :set_minimum(1),
+    :consent(:ann, true),
+    :consent(:bo, true),
+    :consent(:di, true),
+    :own_minimum(:di, 0),
+  ]
+
+  for spread in 0..=4 { steps.push(:start_spread(spread)) }
+  steps
+    + [
+      :lay_out(:editor, 1, [:ann]),
+      :lay_out(:editor, 2, [:bo]),
+      :lay_out(:editor, 3, [:ann]),
+      :approve_all,
+    ]
+    + released.map(signature => Step.release(signature))
+}
+
+fn check_steps(shape: Shape, released: [Signature], steps: [Step]) {
+  with_server(() => {
+    var run = Run { editor: new_editor("Eli"), ids: Pupil.all.map(_ => ""), book: Book {} }
+    for pupil in Pupil.all { run.join(pupil) }
+    for step in opening(shape, released) { run.take_step(step) }
+    run.compare()
+    for step in steps {
+      run.take_step(step)
+      run.compare()
+    }
+
+    run.compare_details()
+  })
+}
+
+test "the server agrees with a plain model, before any release" (shape: Shape, steps: Steps) {
+  set_time_limit(5m)
+  check_steps(shape, [], steps)
+}
+
+test "the server agrees with a plain model, once printing has begun" (
+  shape: Shape,
+  second: Signature,
+  steps: Steps,
+) {
+  set_time_limit(5m)
+  check_steps(shape, [1, second], steps)
+}
+
+// Generated steps seldom line up like this.
+test "the server agrees with a plain model, through a recall, a smaller budget and a new size" {
+  released: List<Signature> = each([], [1], [1, 2])
+  check_steps(each(Shape.three_of_two, :two_of_three, :two_of_four), released, [
+    :lay_out(:editor, 6, [:ann, :cy]),
+    :move(:editor, 6, :finish),
+    :consent(:cy, false),
+    :consent(:ann, false),
+    :release(1),
+    :strip_from(2),
+    :reshape(:one_of_three),
+    :reshape(:two_of_two),
+    :reshape(:four_of_two),
+    :crash,
+    :consent(:ann, true),
+    :own_minimum(:bo, 2),
+    :approve_all,
+    :release(1),
+    :own_minimum(:bo, none),
+    :release(1),
+    :leave_or_join(:cy),
+    :lay_out(:editor, 3, [:cy]),
+  ])
 }

@@ -1,0 +1,208 @@
+// A plain model of SPEC.md and NOTES.md, which uses none of the server's code. Each change returns
+// all the reasons to refuse it, since the spec doesn't rank them, and is made if there are none.
+import json { Json }
+
+pub type Stage = empty | draft | finished | signed_off | released
+pub type Consent = pending | granted | withdrawn
+pub type Move = clear | finish | signoff | reopen
+pub type Refusals = List<Text>
+
+pub data Person is Json { name: Text }
+
+// One entry of a page's history.
+pub data Event is Json {
+  version: Int,
+  action: Text,
+  stage: Stage,
+  needs_recall: Bool,
+  by: Person,
+  student: Text? = none,
+}
+
+// A page is its tags and its history, and all else about it is worked out from those.
+pub data Sheet { tags: List<Text> = [], events: List<Event> = [] }
+
+pub fn Sheet.stage(self) -> Stage { @events.last()?.stage else :empty }
+pub fn Sheet.was_ever_released(self) -> Bool { @events.any(event => event.stage == :released) }
+pub fn Sheet.needs_recall(self) -> Bool { @was_ever_released() and @stage() != :released }
+
+fn Sheet.log(edit self, action: Str, stage: Stage, by: Str, take student: Text? = none) {
+  needs_recall = @was_ever_released() and stage != :released
+  version = @events.size + 1
+  @events.push(Event { version, action, stage, needs_recall, by: Person { name: by }, student })
+}
+
+pub data Member { id: Text, name: Text, consent: Consent = :pending, own_minimum: Int? = none }
+pub data Short is Json { id: Text, name: Text, appearances: Int, minimum: Int }
+
+pub const last_page = 9
+pub const the_adviser = "rivera"
+
+pub data Book {
+  budget: Int = 0,
+  size: Int = 16,
+  minimum: Int = 0,
+  roster: List<Member> = [],
+  spreads: Set<Int> = Set(),
+  sheets: List<Sheet> = List.filled(last_page + 1, Sheet {}),  // by page, so the first is unused
+}
+
+fn reasons(candidates: [(Bool, Str)]) -> Refusals {
+  candidates.filter(candidate => candidate.0).map(candidate => "{candidate.1}")
+}
+
+fn numbers(first: Int, last: Int) -> List<Int> {
+  List.filled_by(max(last - first + 1, 0), i => first + i)
+}
+
+pub fn facing_pages(spread: Int) -> List<Int> {
+  if spread == 0 { [1] } else { [2 * spread, 2 * spread + 1] }
+}
+
+// The budget's pages, dealt out into signatures.
+pub fn Book.signatures(self) -> List<List<Int>> {
+  var signatures = List<List<Int>>()
+  for page in 1..=@budget {
+    if (signatures.last()?.size else @size) == @size { signatures.push([]) }
+    signatures[signatures.size - 1].push(page)
+  }
+
+  signatures
+}
+
+pub fn Book.pages_with(self, id: Str) -> List<Int> {
+  numbers(1, last_page).filter(page => @sheets[page].tags.has(id))
+}
+
+pub fn Book.position(self, id: Str) -> Int? { @roster.find_where(member => member.id == id) }
+
+pub fn Book.short(self) -> List<Short> {
+  @roster
+    .filter(member => member.consent == :granted)
+    .map(member => Short {
+      id: member.id,
+      name: member.name,
+      appearances: @pages_with(member.id).size,
+      minimum: member.own_minimum else @minimum,
+    })
+    .filter(short => short.appearances < short.minimum)
+}
+
+pub fn Book.unready(self, pages: [Int]) -> List<Int> {
+  pages.filter(page => @sheets[page].stage() is :empty | :draft | :finished)
+}
+
+pub fn Book.configure(edit self, budget: Int, size: Int, minimum: Int) -> Refusals {
+  cuts_page = numbers(budget + 1, last_page)
+    .any(page => @sheets[page].stage() != :empty or @sheets[page].was_ever_released())
+  cuts_spread = @spreads.any(spread => facing_pages(spread).all(page => page > budget))
+  refusals = reasons([
+    (cuts_page or cuts_spread, "409 budget_too_small"),
+    (size != @size and @sheets.any(sheet => sheet.was_ever_released()), "409 printing_started"),
+  ])
+
+  if refusals.is_empty() {
+    @budget = budget
+    @size = size
+    @minimum = minimum
+  }
+
+  refusals
+}
+
+pub fn Book.start_spread(edit self, spread: Int) -> Refusals {
+  if facing_pages(spread).all(page => page > @budget) { return ["409 over_budget"] }
+  @spreads.add(spread)
+  []
+}
+
+pub fn Book.remove_spread(edit self, spread: Int) -> Refusals {
+  if not @spreads.has(spread) { return ["404 not_found"] }
+  if facing_pages(spread).any(page => @sheets[page].stage() != :empty) {
+    return ["409 spread_not_empty"]
+  }
+
+  @spreads.retain(other => other != spread)
+  []
+}
+
+pub fn Book.lay_out(edit self, by: Str, page: Int, version: Int, tags: [Text]) -> Refusals {
+  refusals = reasons([
+    (page > @budget, "409 over_budget"),
+    (not @spreads.any(spread => facing_pages(spread).has(page)), "409 no_spread"),
+    (tags.any(id => @position(id) is none), "409 unknown_student"),
+    (@sheets[page].stage() == :released, "409 page_released"),
+    (version != @sheets[page].events.size, "409 stale_version"),
+  ])
+
+  if refusals.is_empty() {
+    @sheets[page].tags = copy tags
+    @sheets[page].log("laid_out", :draft, by)
+  }
+
+  refusals
+}
+
+pub fn Book.move(edit self, by: Str, page: Int, version: Int, move: Move) -> Refusals {
+  if by != the_adviser and move is :signoff | :reopen { return ["403 forbidden"] }
+  stage = @sheets[page].stage()
+  if stage == :empty { return ["404 not_found"] }
+  lacks_consent =
+    @roster.any(member => member.consent != :granted and @sheets[page].tags.has(member.id))
+  refusals = reasons([
+    (version != @sheets[page].events.size, "409 stale_version"),
+    (move == :clear and stage == :released, "409 page_released"),
+    (move == :finish and stage != :draft, "409 already_finished"),
+    (move == :finish and lacks_consent, "409 no_consent"),
+    (move == :signoff and stage != :finished, "409 not_awaiting_signoff"),
+    (move == :reopen and stage == :draft, "409 already_open"),
+  ])
+
+  if not refusals.is_empty() { return refusals }
+  edit sheet = @sheets[page]
+  match move {
+    :clear => {
+      sheet.tags = []
+      sheet.log("cleared", :empty, by)
+    }
+    :finish => sheet.log("finished", :finished, by)
+    :signoff => sheet.log("signed_off", :signed_off, by)
+    :reopen => sheet.log("reopened", :draft, by)
+  }
+
+  []
+}
+
+pub fn Book.release(edit self, signature: Int) -> Refusals {
+  pages = @signatures().get(signature - 1) else return ["404 not_found"]
+  waiting = pages.filter(page => @sheets[page].stage() != :released)
+  if waiting.is_empty() { return ["409 already_released"] }
+  if @unready(pages).size > 0 or @short().size > 0 { return ["409 release_blocked"] }
+  for page in waiting { @sheets[page].log("released", :released, the_adviser) }
+  []
+}
+
+pub fn Book.change_member(edit self, id: Str, change: fn(edit Member)) -> Refusals {
+  at = @position(id) else return ["404 not_found"]
+  change(edit @roster[at])
+  []
+}
+
+pub fn Book.set_consent(edit self, id: Str, granted: Bool) -> Refusals {
+  at = @position(id) else return ["404 not_found"]
+  if not granted and @roster[at].consent != :withdrawn {
+    for page in @pages_with(id) {
+      @sheets[page].log("consent_withdrawn", :draft, the_adviser, id)
+    }
+  }
+
+  @roster[at].consent = if granted { :granted } else { :withdrawn }
+  []
+}
+
+pub fn Book.remove_member(edit self, id: Str) -> Refusals {
+  at = @position(id) else return ["404 not_found"]
+  if @pages_with(id).size > 0 { return ["409 still_tagged"] }
+  @roster.remove(at)
+  []
+}
