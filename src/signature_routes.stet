@@ -71,11 +71,24 @@ fn release(adviser: Adviser, request: Request, number: Int) -> Response {
 data Recall is Json { page: Int, signature: Int, stage: Stage }
 data RecallList is Json { recalls: List<Recall> }
 
-fn list_recalls(_: SignedIn<Text>, request: Request) -> RecallList {
-  database.read(request, state => RecallList {
-    recalls: state.statuses.all().to_list().filter_map(((page, status)) => {
-      if not status.needs_recall { return none }
-      Recall { page, signature: state.binding.signature_of(page), stage: status.stage }
-    }),
+fn recalls(state: State) -> List<Recall> {
+  claim every page: Int {
+    result.any(recall => recall.page == page) == state.status(page).needs_recall
+  }
+
+  claim every recall in result {
+    state.binding.is_in_signature(recall.page, recall.signature)
+      and recall.stage == state.stage(recall.page)
+  }
+
+  claim result.all_distinct(recall => recall.page)
+
+  state.statuses.all().to_list().filter_map(((page, status)) => {
+    if not status.needs_recall { return none }
+    Recall { page, signature: state.binding.signature_of(page), stage: status.stage }
   })
+}
+
+fn list_recalls(_: SignedIn<Text>, request: Request) -> RecallList {
+  database.read(request, state => RecallList { recalls: recalls(state) })
 }
