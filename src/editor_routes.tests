@@ -1,6 +1,11 @@
+import sha256
 import tasks
-import server/scenarios { kill, start, wait }
-import ./desk { adviser, new_editor, open_desk, put_page, stage_of, with_server, with_token }
+import server/scenarios { anonymous, checkpoint, count_writes_containing, kill, start, wait }
+import server/two_worlds
+import ./desk {
+  act, send_release, adviser, approve, consenting_student, refusal, new_editor, open_desk, put_page,
+  stage_of, with_server, with_token,
+}
 
 with scenarios
 
@@ -42,5 +47,54 @@ test "an editor who is removed partway through a request saves nothing" {
     })
 
     expect replies.map(reply => reply.status()) == [status, 204] and stage_of(1) == "empty"
+  })
+}
+
+test "a token is shown once, and is never saved or logged, and its hash is never shown" {
+  with_server(() => {
+    since = checkpoint()
+    _ = open_desk()
+    client = adviser().with_header("idempotency-key", "k")
+    added = client.post("/editors", `{"name":"Max"}`)
+    token = added.text_at("token")
+    (editor, hash) = (with_token("max", token), codec.hex(sha256.sha256(token)))
+    repeated = client.post("/editors", `{"name":"Max"}`)
+    expect refusal(repeated) == "409 already_done"
+
+    replies = [
+      repeated,
+      put_page(editor, 1, []),
+      put_page(editor, 1, [], version: 0),
+      editor.get("/pages/1/history"),
+      editor.get("/editors"),
+      adviser().get("/editors"),
+      with_token("eve", hash).get("/book"),
+    ]
+
+    expect replies.map(reply => reply.status()) == [409, 200, 409, 200, 403, 200, 401]
+    expect not added.contains(hash) and count_writes_containing(hash) > 0
+    for secret in [token, hash, "a-long-token-for-rivera"] {
+      expect not replies.any(reply => reply.contains(secret))
+      expect since.places_reached(secret).is_empty()
+      if secret != hash { expect count_writes_containing(secret) == 0 }
+    }
+  })
+}
+
+test "no reply to an editor or a stranger depends on another editor's token" {
+  set_time_limit(5m)
+  two_worlds.run(with_server, worlds => {
+    (editor, ann) = (open_desk(), consenting_student("Ann"))
+    approve(editor, 1, [ann])
+    _ = worlds.secretly(
+      owner: adviser(),
+      outsiders: [editor, anonymous()],
+      () => adviser().post("/editors", `{"name":"Max"}`),
+    )
+
+    for (outsider, status) in [(editor, 403), (anonymous(), 401)] {
+      expect act(outsider, 1, "reopen").status() == status
+      expect send_release(outsider, 1).status() == status
+    }
   })
 }
