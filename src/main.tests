@@ -33,6 +33,20 @@ test "whatever fails, a withdrawal happens whole or not at all, and is kept once
   })
 }
 
+test "whatever fails, a signature is released whole or not at all, and is kept once it's confirmed" {
+  with_server(() => {
+    editor = open_desk()
+    for page in 1..=5 { approve(editor, page, []) }
+    reply = simulate(() => send_release(adviser(), 1))
+
+    if reply.end is :status(200) or editor.get("/signatures/1").text_at("status") == "released" {
+      expect stages() == "released released released released signed_off empty empty empty"
+    } else {
+      expect stages() == "signed_off signed_off signed_off signed_off signed_off empty empty empty"
+    }
+  })
+}
+
 // Takes a signature through a release and a recall, and leaves pages at several stages for the
 // generated requests to work on. Everyone shares one book, so this has to work twice on it.
 fn set_up_staff(name: Str) -> Customer {

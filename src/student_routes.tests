@@ -1,3 +1,4 @@
+import tasks
 import server/scenarios { anonymous, kill, start }
 import ./desk { adviser, new_student, open_desk, put_page, refusal, with_server, with_token }
 
@@ -48,5 +49,22 @@ test "a student stays on the roster while they're tagged" {
     expect editor.delete("/students/{ann}").status() == 403
     expect adviser().delete("/students/{ann}").status() == 204
     expect editor.get("/students").int_at("students.size") == 0
+  })
+}
+
+test "of tagging a student and removing them at the same time, only one succeeds" {
+  with_server(() => {
+    (editor, ann) = (open_desk(), new_student("Ann"))
+    replies = simulate(only: [], () => tasks.map_index(2, i => {
+      if i == 0 {
+        put_page(editor, 1, [ann], version: 0)
+      } else {
+        adviser().delete("/students/{ann}")
+      }
+    }))
+
+    is_tagged = editor.get("/pages/1").int_at("students.size") == 1
+    expect replies.map(reply => reply.status()) == if is_tagged { [200, 409] } else { [409, 204] }
+    expect editor.get("/students/{ann}").status() == if is_tagged { 200 } else { 404 }
   })
 }
