@@ -35,3 +35,18 @@ test "spreads stay within the budget" {
     expect editor.get("/spreads").int_at("spreads.size") == 1
   })
 }
+
+test "the largest settings and title are accepted, and nothing larger" {
+  with_server(() => {
+    expect set_book(adviser(), 65, 65).status() == 400
+    expect set_book(adviser(), 64, 64, minimum: 1_001).status() == 400
+    expect set_book(adviser(), 1_001, 1).status() == 400
+    expect set_book(adviser(), 1_000, 1).status() == 200
+    expect set_book(adviser(), 64, 64, minimum: 1_000).status() == 200
+    expect adviser().get("/book").body == `{"page_budget":64,"signature_size":64,"minimum":1000}`
+    for (characters, status) in [(0, 400), (201, 400), (200, 200)] {
+      details = json.object().put("title", "é".repeat(characters))
+      expect adviser().put("/spreads/0", details.finish()).status() == status
+    }
+  })
+}

@@ -98,3 +98,15 @@ test "no reply to an editor or a stranger depends on another editor's token" {
     }
   })
 }
+
+test "there's a limit on editors, and revoking one makes room" {
+  set_time_limit(120s)
+  with_server(() => {
+    add_one = `{"name":"Eli"}`
+    for _ in 0..1_000 { expect adviser().post("/editors", add_one).status() == 201 }
+    expect refusal(adviser().post("/editors", add_one)) == "409 too_many_editors"
+    id = adviser().get("/editors").text_at("editors.0.id")
+    expect adviser().delete("/editors/{id}").status() == 204
+    expect adviser().post("/editors", add_one).status() == 201
+  })
+}

@@ -31,7 +31,7 @@ pub fn main() {
   port = settings.port("PORT") else 8080
   advisers = config.tokens_from_env("ADVISER_TOKENS")
   http_config = http.Config {
-    max_body: 131_072,  // This fits the largest page, however its JSON is escaped.
+    max_body: 131_072,  // This fits the largest page, even if all of its content is escaped.
     staff_role: access.adviser_role,
     logged_params: ["id", "number"],
   }

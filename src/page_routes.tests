@@ -139,3 +139,22 @@ test "an adviser sends a page back with a note" {
     expect refusal(act(adviser(), 1, "reopen")) == "409 already_open"
   })
 }
+
+test "the largest page and note are accepted, and nothing larger" {
+  with_server(() => {
+    (editor, ann) = (open_desk(), new_student("Ann"))
+
+    // JSON takes six bytes for each of these characters.
+    for (bytes, tags, status) in [(10_001, 1, 400), (1, 1_001, 400), (10_000, 1_000, 200)] {
+      layout = json.object().put("version", 0).put("content", "{Char(u8(1))}".repeat(bytes))
+      body = layout.put("students", List.filled(tags, ann)).finish()
+      expect editor.put("/pages/1", body).status() == status
+    }
+
+    approve(editor, 2, [])
+    for (characters, status) in [(1_001, 400), (1_000, 200)] {
+      review = json.object().put("version", 3).put("note", "é".repeat(characters))
+      expect adviser().post("/pages/2/reopen", review.finish()).status() == status
+    }
+  })
+}
