@@ -23,7 +23,7 @@
    never reopens or changes without a recall flag, which stays until it's released again.
 5. Nothing is released while a consenting student is below their minimum, and the refusal says
    exactly who is short.
-6. No page lies outside the page budget.
+6. No page lies outside the page budget, even one that only the printer still has.
 7. Every change to a page is in its history, which is never rewritten. Each entry, and each decision
    on consent, says who really made it and when.
 8. A student who is tagged on a page is on the roster, so their consent can always be withdrawn.
