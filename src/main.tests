@@ -33,7 +33,7 @@ test "whatever fails, a withdrawal happens whole or not at all, and is kept once
   })
 }
 
-test "whatever fails, a signature is released whole or not at all, and is kept once it's confirmed" {
+test "whatever fails, a release happens whole or not at all, and is kept once it's confirmed" {
   with_server(() => {
     editor = open_desk()
     for page in 1..=5 { approve(editor, page, []) }

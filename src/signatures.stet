@@ -22,7 +22,7 @@ spec fn is_covered(state: State) -> Bool {
 }
 
 // The refusal names just the students and the pages that are in the way, each of them once.
-pub spec fn explains(state: State, signature: Int, pages: [Int], short: [Shortfall]) -> Bool {
+spec fn explains(state: State, signature: Int, pages: [Int], short: [Shortfall]) -> Bool {
   coverage.says_who_is_short(state, short)
     and pages.all_distinct(page => page)
     and every page: Int {
