@@ -154,3 +154,30 @@ test "a withdrawal that races a release either stops it or recalls the page" {
     expect editor.get("/pages/2").json_at("needs_recall") == "{was_released}"
   })
 }
+
+test "a student's recalled pages are those that the printer has of them, whatever the draft shows" {
+  with_server(() => {
+    editor = open_desk()
+    (ann, bo, cy) = (consenting_student("Ann"), consenting_student("Bo"), consenting_student("Cy"))
+    for page in 1..=4 {
+      approve(editor, page, if page == 2 { [ann, bo] } else { [] })
+    }
+
+    expect send_release(adviser(), 1).status() == 200
+    expect put_consent(adviser(), ann, false).json_at("recalled_pages") == "[2]"
+
+    // The editor swaps the photo for one of Cy, but the printer still has Ann and Bo.
+    expect act(editor, 2, "clear").status() == 200
+    approve(editor, 2, [cy])
+    expect editor.get("/students/{ann}").json_at("recalled_pages") == "[2]"
+    expect editor.get("/students/{cy}").json_at("recalled_pages") == "[]"
+    expect refusal(adviser().delete("/students/{bo}")) == "409 still_tagged"
+    expect put_consent(adviser(), bo, false).json_at("recalled_pages") == "[2]"
+    expect stage_of(2) == "signed_off"
+
+    expect send_release(adviser(), 1).status() == 200
+    expect editor.get("/students/{ann}").json_at("recalled_pages") == "[]"
+    expect adviser().delete("/students/{bo}").status() == 204
+    expect put_consent(adviser(), cy, false).json_at("recalled_pages") == "[2]"
+  })
+}
