@@ -37,6 +37,7 @@ type Step =
   | stale(Page, Move?)  // with the version before the page's own, and none for a layout
   | approve_all         // This brings a release within reach.
   | release(Signature)
+  | rework(Signature, Cast)  // Reopens that signature's first page, and gives it other tags.
   | consent(Pupil, Bool)
   | own_minimum(Pupil, Small?)
   | rename(Pupil, Pupil)  // to another's name, so that names tie
@@ -119,6 +120,11 @@ fn Run.take_step(edit self, step: Step) {
       @move_from(:finished, :adviser, page, :signoff)
     }
     :release(signature) => @release(signature)
+    :rework(signature, cast) => {
+      page = @book.signatures().get(signature - 1)?.first() else return
+      @move_from(:released, :adviser, page, :reopen)
+      @lay_out(:editor, page, @version(page), cast)
+    }
     :consent(pupil, granted) => {
       id = @id(pupil)
       expect_outcome(put_consent(adviser(), id, granted), @book.set_consent(id, granted))
@@ -248,10 +254,10 @@ fn Run.compare_details(self) {
   }
 
   for member in @book.roster {
-    (shown, pages) = (@editor.get("/students/{member.id}"), @book.pages_with(member.id))
-    expect shown.json_at("pages") == json.encode(pages)
+    (shown, sent) = (@editor.get("/students/{member.id}"), @book.pages_sent_with(member.id))
+    expect shown.json_at("pages") == json.encode(@book.pages_with(member.id))
     expect shown.json_at("recalled_pages")
-      == json.encode(pages.filter(page => @book.sheets[page].needs_recall()))
+      == json.encode(sent.filter(page => @book.sheets[page].needs_recall()))
   }
 }
 

@@ -19,8 +19,9 @@ pub data Event is Json {
   student: Text? = none,
 }
 
-// A page is its tags and its history, and all else about it is worked out from those.
-pub data Sheet { tags: List<Text> = [], events: List<Event> = [] }
+// A page is its tags, the tags that it had when it was last sent to the printer, and its history.
+// All else about it is worked out from those.
+pub data Sheet { tags: List<Text> = [], sent_tags: List<Text> = [], events: List<Event> = [] }
 
 pub fn Sheet.stage(self) -> Stage { @events.last()?.stage else :empty }
 pub fn Sheet.was_ever_released(self) -> Bool { @events.any(event => event.stage == :released) }
@@ -72,6 +73,10 @@ pub fn Book.signatures(self) -> List<List<Int>> {
 
 pub fn Book.pages_with(self, id: Str) -> List<Int> {
   numbers(1, last_page).filter(page => @sheets[page].tags.has(id))
+}
+
+pub fn Book.pages_sent_with(self, id: Str) -> List<Int> {
+  numbers(1, last_page).filter(page => @sheets[page].sent_tags.has(id))
 }
 
 pub fn Book.position(self, id: Str) -> Int? { @roster.find_where(member => member.id == id) }
@@ -178,7 +183,11 @@ pub fn Book.release(edit self, signature: Int) -> Refusals {
   waiting = pages.filter(page => @sheets[page].stage() != :released)
   if waiting.is_empty() { return ["409 already_released"] }
   if @unready(pages).size > 0 or @short().size > 0 { return ["409 release_blocked"] }
-  for page in waiting { @sheets[page].log("released", :released, the_adviser) }
+  for page in waiting {
+    @sheets[page].sent_tags = @sheets[page].tags
+    @sheets[page].log("released", :released, the_adviser)
+  }
+
   []
 }
 
@@ -202,7 +211,7 @@ pub fn Book.set_consent(edit self, id: Str, granted: Bool) -> Refusals {
 
 pub fn Book.remove_member(edit self, id: Str) -> Refusals {
   at = @position(id) else return ["404 not_found"]
-  if @pages_with(id).size > 0 { return ["409 still_tagged"] }
+  if @pages_with(id).size > 0 or @pages_sent_with(id).size > 0 { return ["409 still_tagged"] }
   @roster.remove(at)
   []
 }
