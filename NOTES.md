@@ -26,7 +26,8 @@
 6. No page lies outside the page budget, even one that only the printer still has.
 7. Every change to a page is in its history, which is never rewritten. Each entry, and each decision
    on consent, says who really made it and when.
-8. A student who is tagged on a page is on the roster, so their consent can always be withdrawn.
+8. A student who is tagged on a page, or on the printer's copy of one, is on the roster, so their
+   consent can always be withdrawn.
 
 ## Other rules
 - A new book has a budget of 0, so nothing can be laid out until an adviser sets one.

@@ -42,7 +42,7 @@ data PageView is Json {
 // Every page in the budget can be shown, even before it's laid out.
 fn page_view(state: State, number: Int) -> PageView {
   if not state.binding.has_page(number) { fail error.not_found() }
-  layout = state.layouts.get(number) else Layout { content: "", students: [] }
+  layout = state.layout(number)
   Status { version, stage, needs_recall } = state.status(number)
   PageView {
     number,

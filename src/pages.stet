@@ -46,6 +46,7 @@ pub fn lay_out(edit state: State, tx: Tx, page: Int, version: Int, take layout: 
   }
 
   check_may_edit(state, tx, page, version)
+  keep_printers_copy(edit state, page)
   state.layouts.put(page, layout)
   history.record(edit state, tx, page, :laid_out, :draft)
 }
@@ -60,6 +61,7 @@ pub fn clear(edit state: State, tx: Tx, page: Int, version: Int) {
 
   _ = error.found(state.layouts.get(page))
   check_may_edit(state, tx, page, version)
+  keep_printers_copy(edit state, page)
   state.layouts.remove(page)
   history.record(edit state, tx, page, :cleared, :empty)
 }
@@ -71,6 +73,13 @@ fn check_may_edit(state: State, tx: Tx, page: Int, version: Int) {
 
   history.check_version(state, page, version)
   history.check_quota(state, tx)
+}
+
+// Until its first edit, a recalled page's layout is the only record of who the printer has on it.
+fn keep_printers_copy(edit state: State, page: Int) {
+  if state.status(page).needs_recall and not state.superseded.has(page) {
+    state.superseded.put(page, state.layout(page))
+  }
 }
 
 pub fn finish(edit state: State, tx: Tx, page: Int, version: Int) {

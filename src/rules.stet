@@ -12,8 +12,18 @@ pub State is saved_state.Stored {
 
   fn rules(before: State, after: State, edit tx: Tx) {
     // A new table won't compile until it's listed here.
-    State { binding, minimum, editors, students, spreads: _, layouts: _, statuses: _, history: _ } =
-      after
+    State {
+      binding,
+      minimum,
+      editors,
+      students,
+      spreads: _,
+      layouts: _,
+      statuses: _,
+      superseded: _,
+      history: _,
+    } = after
+
     is_adviser = tx.role >= adviser_role
 
     kept_settings = tx.keeps_rule(

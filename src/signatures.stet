@@ -93,6 +93,7 @@ fn mark_released(edit state: State, tx: Tx, pages: [Int]) {
       identical(state.statuses.row(pages[i]), (old state).statuses.row(pages[i]))
     }
 
+    state.superseded.remove(page)
     history.record(edit state, tx, page, :released, :released)
   }
 }

@@ -108,6 +108,9 @@ pub type State {
   pub layouts: store.Table<Int, Layout, store.InMemory, LayoutIndexes> = store.Table(),  // by page
   pub statuses: store.Table<Int, Status> = store.Table(),                                // by page
 
+  // By page: what the printer has of a recalled page, once its layout has been replaced or cleared.
+  pub superseded: store.Table<Int, Layout, store.InMemory, LayoutIndexes> = store.Table(),
+
   // By page, and then by the version that the entry gave it.
   pub history: store.Table<(Int, Int), Entry, store.InMemory, EntryIndexes> = store.Table(),
 }
@@ -145,6 +148,11 @@ pub fn State.consents(self, student: Str) -> Bool {
   @students.get(student)?.consent == :granted
 }
 
+// A page that isn't laid out is blank.
+pub fn State.layout(self, page: Int) -> Layout {
+  @layouts.get(page) else Layout { content: "", students: [] }
+}
+
 pub spec fn State.shows(self, page: Int, student: Str) -> Bool {
   @layouts.row(page) is some(layout) and layout.students.has(student)
 }
@@ -163,6 +171,27 @@ pub fn State.pages_showing(self, student: Str) -> List<Int> {
 // Whether the printer has a copy of the page, be it current or recalled.
 pub spec fn State.is_at_printer(self, page: Int) -> Bool {
   @statuses.row(page) is some(status) and (status.stage == :released or status.needs_recall)
+}
+
+// Whether the student is tagged on the printer's copy of the page, which a draft may differ from.
+pub spec fn State.printer_shows(self, page: Int, student: Str) -> Bool {
+  @is_at_printer(page)
+    and if @superseded.row(page) is some(sent) {
+      sent.students.has(student)
+    } else {
+      @shows(page, student)
+    }
+}
+
+// The recalled pages on which the printer has the student, in order.
+pub fn State.recalled_pages_showing(self, student: Str) -> List<Int> {
+  claim every page: Int {
+    result.has(page) == (@status(page).needs_recall and @printer_shows(page, student))
+  }
+
+  intact = @pages_showing(student).filter(page => not @superseded.has(page))
+  reworked = @superseded.all_with_key(it => it.student, student).keys()
+  (intact + reworked).filter(page => @status(page).needs_recall).sorted()
 }
 
 // Every spread has a page within the budget.

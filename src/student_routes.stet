@@ -21,7 +21,7 @@ pub fn add_routes(edit router: http.Router<Text>) {
   router.read("GET /coverage", show_coverage)
 }
 
-// A list leaves out `pages`, and `recalled_pages`, which is those of them that need recalling.
+// A list leaves out `pages` and `recalled_pages`.
 data StudentView is Json {
   id: Text,
   name: Text,
@@ -48,8 +48,7 @@ fn summary(state: State, id: Str) -> StudentView {
 }
 
 fn student_view(state: State, id: Str) -> StudentView {
-  pages = state.pages_showing(id)
-  recalled_pages = pages.filter(page => state.status(page).needs_recall)
+  (pages, recalled_pages) = (state.pages_showing(id), state.recalled_pages_showing(id))
   StudentView { ..summary(state, id), pages, recalled_pages }
 }
 
