@@ -28,6 +28,8 @@
    on consent, says who really made it and when.
 8. A student who is tagged on a page, or on the printer's copy of one, is on the roster, so their
    consent can always be withdrawn.
+9. A student's recalled pages are those that showed them when they were last released. No edit to
+   a recalled page changes that.
 
 ## Other rules
 - A new book has a budget of 0, so nothing can be laid out until an adviser sets one.

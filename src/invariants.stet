@@ -8,6 +8,7 @@ pub proof fn new_state_is_sound() {
   claim State {}.is_in_budget()
   claim State {}.has_pages_in_place()
   claim State {}.has_sent_whole_signatures()
+  claim State {}.has_only_recalled_copies()
   claim State {}.has_full_history()
 }
 
@@ -20,11 +21,13 @@ spec fn State.is_sound(self) -> Bool {
   }
 }
 
-// Whoever is pictured is on the roster, where their consent can be withdrawn.
+// Whoever is pictured, here or at the printer, is on the roster, so their consent can be withdrawn.
 spec fn State.knows_everyone_tagged(self) -> Bool {
   every page: Int {
     every student: Text {
-      if @shows(page, student) { @students.row(student) is not none }
+      if @shows(page, student) or @printer_shows(page, student) {
+        @students.row(student) is not none
+      }
     }
   }
 }
@@ -57,6 +60,28 @@ spec fn State.has_sent_whole_signatures(self) -> Bool {
           @is_at_printer(other)
         }
       }
+    }
+  }
+}
+
+spec fn State.has_only_recalled_copies(self) -> Bool {
+  every page: Int {
+    if @superseded.row(page) is not none {
+      @status(page).needs_recall and @stage(page) != :released
+    }
+  }
+}
+
+// The printer has whoever was on a page when it was last released, whatever has been done since.
+spec fn remembers_printed(before: State, after: State) -> Bool {
+  every page: Int {
+    every student: Text {
+      after.printer_shows(page, student)
+        == if after.stage(page) == :released {
+          after.shows(page, student)
+        } else {
+          before.printer_shows(page, student)
+        }
     }
   }
 }

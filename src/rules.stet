@@ -53,6 +53,12 @@ pub State is saved_state.Stored {
       tx.keeps_rule("what the printer has doesn't change unnoticed", keeps_printed(before, after))
     proved require kept_printed
 
+    kept_copies = tx.keeps_rule(
+      "the printer's copy of a page is remembered until its next release",
+      keeps_copies(before, after),
+    )
+    proved require kept_copies
+
     kept_consent = tx.keeps_rule(
       "only a draft shows a student who doesn't consent",
       keeps_consent(before, after),
@@ -81,10 +87,15 @@ pub State is saved_state.Stored {
     // Those only look at the rows that changed. These are about the whole book, and never run.
     if not tx.skips_proof {
       proved require if before.is_sound() { after.is_sound() }
-      proved require if before.knows_everyone_tagged() { after.knows_everyone_tagged() }
+      proved require if before.knows_everyone_tagged() and before.has_only_recalled_copies() {
+        after.knows_everyone_tagged()
+      }
+
       proved require if before.is_in_budget() { after.is_in_budget() }
       proved require if before.has_pages_in_place() { after.has_pages_in_place() }
       proved require if before.has_sent_whole_signatures() { after.has_sent_whole_signatures() }
+      proved require if before.has_only_recalled_copies() { after.has_only_recalled_copies() }
+      proved require if before.has_only_recalled_copies() { remembers_printed(before, after) }
       proved require if before.has_full_history() { after.has_full_history() }
     }
   }
@@ -152,6 +163,19 @@ fn keeps_printed(before: State, after: State) -> Bool {
     and (after.binding.signature_size == before.binding.signature_size or not before.is_printing())
 }
 
+fn keeps_copies(before: State, after: State) -> Bool {
+  after.layouts.all_changes(before.layouts, (page, _, _) => {
+    not before.status(page).needs_recall or after.superseded.has(page)
+  })
+    and after.superseded.all_changes(before.superseded, (page, earlier, later) => {
+      sent = later else return after.stage(page) == :released
+      earlier is none and before.status(page).needs_recall and sent == before.layout(page)
+    })
+    and after.statuses.all_changes(before.statuses, (page, _, _) => {
+      after.stage(page) != :released or not after.superseded.has(page)
+    })
+}
+
 fn keeps_consent(before: State, after: State) -> Bool {
   after.statuses.all_changes(before.statuses, (page, _, _) => {
     after.stage(page) != :finished
@@ -169,7 +193,8 @@ fn keeps_roster(before: State, after: State) -> Bool {
     layout.students.all(id => after.students.has(id))
   })
     and after.students.all_changes(before.students, (id, _, _) => {
-      after.students.has(id) or after.pages_showing(id).is_empty()
+      after.students.has(id)
+        or (after.pages_showing(id).is_empty() and after.recalled_pages_showing(id).is_empty())
     })
 }
 

@@ -162,6 +162,45 @@ test "a recall flag isn't dropped before a release" {
   expect broken_rule(before, adviser_role, state => state.move(1, :finished)) == printed_rule
 }
 
+// Page 2 was released with Bo on it. It has been recalled, and is now a draft without him.
+fn book_with_bo_at_printer() -> State {
+  var state = first_signature_at(:released)
+  state.superseded.put(2, showing(["bo"]))
+  state.layouts.put(2, showing([]))
+  state.move(2, :draft, needs_recall: true)
+  state
+}
+
+const copies_rule = "the printer's copy of a page is remembered until its next release"
+
+test "a recalled page isn't edited without keeping the printer's copy" {
+  var before = first_signature_at(:released)
+  before.move(2, :draft, needs_recall: true)
+  kept: Layout? = each(none, showing([]), showing(["bo"]))
+  broken = broken_rule(before, editor_role, state => {
+    if kept is some(layout) { state.superseded.put(2, layout) }
+    state.layouts.put(2, showing([]))
+    state.move(2, :draft, needs_recall: true)
+  })
+
+  if kept == showing(["bo"]) { expect broken is none } else { expect broken == copies_rule }
+}
+
+type Slip = drop_early | overwrite | invent | keep_past_release
+
+test "the printer's copy lasts just as long as its recall" {
+  var before = book_with_bo_at_printer()
+  before.move(2, :signed_off, needs_recall: true)
+  broken = broken_rule(before, adviser_role, state => match each(Slip.all) {
+    :drop_early => state.superseded.remove(2)
+    :overwrite => state.superseded.put(2, showing([]))
+    :invent => state.superseded.put(3, showing(["ann"]))
+    :keep_past_release => state.move(2, :released)
+  })
+
+  expect broken == copies_rule
+}
+
 const consent_rule = "only a draft shows a student who doesn't consent"
 
 test "a page isn't finished without consent" {
@@ -188,6 +227,11 @@ test "a tagged student stays on the roster" {
   })
 
   expect broken == "a tagged student stays on the roster"
+}
+
+test "a student who is only on the printer's copy stays on the roster" {
+  expect broken_rule(book_with_bo_at_printer(), adviser_role, state => state.students.remove("bo"))
+    == "a tagged student stays on the roster"
 }
 
 type Lapse = silent_edit | silent_finish | erased_entry
