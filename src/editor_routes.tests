@@ -110,3 +110,12 @@ test "there's a limit on editors, and revoking one makes room" {
     expect adviser().post("/editors", add_one).status() == 201
   })
 }
+
+test "a token that's sent in place of its editor's id isn't logged" {
+  with_server(() => {
+    since = checkpoint()
+    token = adviser().post("/editors", `{"name":"Eli"}`).text_at("token")
+    expect adviser().delete("/editors/{token}").status() == 404
+    expect since.places_reached(token).is_empty()
+  })
+}
