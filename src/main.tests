@@ -3,7 +3,7 @@
 import tasks
 import server/access_test { Customer }
 import server/request_search
-import server/scenarios { anonymous }
+import server/scenarios { anonymous, checkpoint }
 import ./desk {
   act, adviser, approve, consenting_student, new_editor, open_desk, put_consent, put_page,
   send_release, stages, with_server, with_token,
@@ -43,6 +43,49 @@ test "whatever fails, a release happens whole or not at all, and is kept once it
       expect stages() == "released released released released signed_off empty empty empty"
     } else {
       expect stages() == "signed_off signed_off signed_off signed_off signed_off empty empty empty"
+    }
+  })
+}
+
+// Every route that takes a value in its path or its query, with a `*` for that value.
+const routes_with_values: List<Text> = [
+  "DELETE /editors/*",
+  "GET /students/*",
+  "DELETE /students/*",
+  "PUT /students/*/name",
+  "PUT /students/*/consent",
+  "PUT /students/*/minimum",
+  "DELETE /students/*/minimum",
+  "GET /spreads/*",
+  "PUT /spreads/*",
+  "DELETE /spreads/*",
+  "GET /pages/*",
+  "PUT /pages/*",
+  "GET /pages/*/history",
+  "GET /pages/0/history?from=*",
+  "POST /pages/*/clear",
+  "POST /pages/*/finish",
+  "POST /pages/*/signoff",
+  "POST /pages/*/reopen",
+  "GET /signatures/*",
+  "POST /signatures/*/release",
+]
+
+test "what a caller puts in a URL by mistake is never logged or sent back" {
+  with_server(() => {
+    since = checkpoint()
+    token = adviser().post("/editors", `{"name":"Eli"}`).text_at("token")
+    for mistake in [token, "a-long-token-for-rivera", "Ann-Lee"] {
+      for route in routes_with_values {
+        (method, path) = route.cut(' ')
+        url = (path else panic("a route has a path")).replace("*", mistake)
+        for client in [adviser(), with_token("eli", token), anonymous()] {
+          reply = client.call(method, url, "")
+          expect 400 <= reply.status() <= 404 and not reply.contains(mistake)
+        }
+      }
+
+      expect since.places_reached(mistake).is_empty()
     }
   })
 }
