@@ -46,6 +46,8 @@
   including that of a recalled signature, until the student is added or their minimum is lowered.
 - A student's record keeps only the latest decision on consent, with who recorded it and when.
 - Every editor and adviser can read the whole book, the roster and each student's consent.
+- The log says who tried each write, but not what was in its URL. Once they're saved, it names each
+  decision on consent, release, reopened page, removed student and revoked editor, by id or number.
 - Limits: 1,000 pages, 64 to a signature, 5,000 students, 1,000 editors, 1,000 tags and 10,000 bytes
   of content on a page, a minimum of 1,000, 200 characters in a name or a title and 1,000 in a note,
   and 100,000 changes to pages for each editor's token.

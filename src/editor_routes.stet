@@ -47,6 +47,7 @@ fn remove(adviser: Adviser, request: Request, id: Str) -> Response {
     access.check_adviser(tx)
     _ = error.found(state.editors.get(id))
     state.editors.remove(id)
+    tx.log_after_commit("revoked editor {id}")
     http.empty(204)
   })
 }

@@ -30,10 +30,12 @@ pub fn main() {
   host = settings.host("HOST") else "127.0.0.1"
   port = settings.port("PORT") else 8080
   advisers = config.tokens_from_env("ADVISER_TOKENS")
+
+  // This lists no `logged_params`, which are logged before they're checked, and so could be a token
+  // that was sent by mistake. A route logs an id itself, once its change is saved.
   http_config = http.Config {
     max_body: 131_072,  // This fits the largest page, even if all of its content is escaped.
     staff_role: access.adviser_role,
-    logged_params: ["id", "number"],
   }
 
   // Check the settings first, since opening the data may upgrade it, and that can't be undone.

@@ -90,6 +90,29 @@ test "what a caller puts in a URL by mistake is never logged or sent back" {
   })
 }
 
+test "the log has the decisions that would have to be made again after a restore" {
+  with_server(() => {
+    since = checkpoint()
+    (editor, ann) = (open_desk(), consenting_student("Ann"))
+    eli = adviser().get("/editors").text_at("editors.0.id")
+    expect send_release(adviser(), 2).status() == 409
+    for page in 1..=4 { approve(editor, page, []) }
+    expect send_release(adviser(), 1).status() == 200
+    expect act(adviser(), 3, "reopen").status() == 200
+    expect put_consent(adviser(), ann, false).status() == 200
+    for path in ["/students/{ann}", "/editors/{eli}"] {
+      expect adviser().delete(path).status() == 204
+    }
+
+    expect since.was_logged("granted consent for student {ann}")
+    expect since.was_logged("released signature 1") and not since.was_logged("released signature 2")
+    expect since.was_logged("reopened page 3")
+    expect since.was_logged("withdrew consent for student {ann}")
+    expect since.was_logged("removed student {ann}")
+    expect since.was_logged("revoked editor {eli}")
+  })
+}
+
 // Takes a signature through a release and a recall, and leaves pages at several stages for the
 // generated requests to work on. Everyone shares one book, so this has to work twice on it.
 fn set_up_staff(name: Str) -> Customer {

@@ -131,6 +131,7 @@ fn sign_off(adviser: Adviser, request: Request, number: Int, review: Review) -> 
 fn reopen(adviser: Adviser, request: Request, number: Int, review: Review) -> Response {
   database.write(request, adviser, (state, tx) => {
     pages.reopen(edit state, tx, number, review.version, review.note)
+    tx.log_after_commit("reopened page {number}")
     http.json_of(200, page_view(state, number))
   })
 }

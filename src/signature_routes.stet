@@ -64,6 +64,7 @@ fn release(adviser: Adviser, request: Request, number: Int) -> Response {
       return http.json(409, refusal_body(blocked))
     }
 
+    tx.log_after_commit("released signature {number}")
     http.json_of(200, signature_view(state, number))
   })
 }

@@ -84,8 +84,10 @@ fn set_consent(adviser: Adviser, request: Request, id: Str, decision: Decision) 
   database.write(request, adviser, (state, tx) => {
     if decision.granted {
       consent.grant(edit state, tx, id)
+      tx.log_after_commit("granted consent for student {id}")
     } else {
       consent.withdraw(edit state, tx, id)
+      tx.log_after_commit("withdrew consent for student {id}")
     }
 
     http.json_of(200, student_view(state, id))
@@ -111,6 +113,7 @@ fn clear_minimum(adviser: Adviser, request: Request, id: Str) -> Response {
 fn remove(adviser: Adviser, request: Request, id: Str) -> Response {
   database.write(request, adviser, (state, tx) => {
     students.remove(edit state, tx, id)
+    tx.log_after_commit("removed student {id}")
     http.empty(204)
   })
 }
