@@ -109,7 +109,8 @@ pub type State {
   pub statuses: store.Table<Int, Status> = store.Table(),                                // by page
 
   // By page: what the printer has of a recalled page, once its layout has been replaced or cleared.
-  pub superseded: store.Table<Int, Layout, store.InMemory, LayoutIndexes> = store.Table(),
+  // It's usually tiny, and an index would slow a release, which may remove a signature's worth.
+  pub superseded: store.Table<Int, Layout> = store.Table(),
 
   // By page, and then by the version that the entry gave it.
   pub history: store.Table<(Int, Int), Entry, store.InMemory, EntryIndexes> = store.Table(),
@@ -190,7 +191,16 @@ pub fn State.recalled_pages_showing(self, student: Str) -> List<Int> {
   }
 
   intact = @pages_showing(student).filter(page => not @superseded.has(page))
-  reworked = @superseded.all_with_key(it => it.student, student).keys()
+  reworked = @superseded.keys_in(:all)
+    .filter(page => @superseded.read(page, sent => sent.students.has(student)) == true)
+  prove every page: Int {
+    reworked.has(page) == (@superseded.row(page) is some(sent) and sent.students.has(student))
+  }
+
+  prove every page: Int {
+    intact.has(page) == (@superseded.row(page) is none and @shows(page, student))
+  }
+
   (intact + reworked).filter(page => @status(page).needs_recall).sorted()
 }
 

@@ -51,17 +51,18 @@ fn add_student(api: web.Client) -> Text {
   id
 }
 
-fn approve(api: web.Client, page: Int, ids: [Text]) {
+// `version` is the page's, and `ids[0]` is sure to be tagged.
+fn approve(api: web.Client, page: Int, version: Int, ids: [Text]) {
   others =
     List.filled_by(tags_per_page - 1, i => ids[1 + (page * tags_per_page + i) % (ids.size - 1)])
   layout = json.object()
-    .put("version", 0)
+    .put("version", version)
     .put("content", "a".repeat(10_000))
     .put("students", others + [ids[0]])
   _ = send(api, "PUT", "/spreads/{page / 2}", `{"title":"Everyone"}`)
   _ = send(api, "PUT", "/pages/{page}", layout.finish())
-  _ = send(api, "POST", "/pages/{page}/finish", `{"version":1}`)
-  _ = send(api, "POST", "/pages/{page}/signoff", `{"version":2}`)
+  _ = send(api, "POST", "/pages/{page}/finish", json.object().put("version", version + 1).finish())
+  _ = send(api, "POST", "/pages/{page}/signoff", json.object().put("version", version + 2).finish())
 }
 
 fn main() {
@@ -76,7 +77,7 @@ fn main() {
   }
 
   _ = tasks.map_index(clients, client => {
-    for page in 1 + client..=page_count by clients { approve(api, page, ids) }
+    for page in 1 + client..=page_count by clients { approve(api, page, 0, ids) }
   })
 
   for signature in 1..=page_count / signature_size {
@@ -88,10 +89,19 @@ fn main() {
   )
   if withdrawn.recalled_pages.size != page_count { panic("a page wasn't recalled") }
 
+  // The first two signatures are redone without that student, and the first is released again.
+  for page in 1..=2 * signature_size { approve(api, page, 5, ids[1..]) }
+  _ = send(api, "POST", "/signatures/1/release", "")
+  still_recalled = page_count - signature_size
+
   // It's all really on the disk.
   _ = exec.stop(server, :kill, 0s)
   server = start()
-  if api.get_json<Recalls>("/recalls").recalls.size != page_count { panic("a recall was lost") }
+  if api.get_json<Recalls>("/recalls").recalls.size != still_recalled { panic("a recall was lost") }
+  if api.get_json<Student>("/students/{ids[0]}").recalled_pages.size != still_recalled {
+    panic("a copy that the printer has was forgotten")
+  }
+
   _ = api.get("/spreads")
   _ = api.get("/signatures")
   put_book(api, minimum: 1_000)
