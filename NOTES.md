@@ -1,29 +1,10 @@
 # Notes
 
 ## Open questions about the spec
-- **Is the minimum one number, or one for each student?** Both work: the book has a minimum, and an
-  adviser may give a student their own.
-- **What is one appearance?** One page that's tagged with the student, finished or not. Two photos
-  on a page count once, and a photo that's tagged on both pages of a spread counts twice. Even a
-  draft that can't be finished, for want of someone's consent, counts. Counting only finished pages
-  would be stricter, but would hold up the first signature until most of the book is done.
-- **What about a student whose consent was never recorded?** They count as not consenting. They may
-  be tagged on a draft, so that tags can always tell the truth, but that page can't be finished.
-- **What ends a recall?** Only releasing the page's signature again, under all the usual conditions.
-  Fixing the page or granting consent again doesn't, since the printer may have pulled its copy.
-- **May an adviser do an editor's work?** Yes, and may then sign off on it, so that a recalled page
-  can be fixed when no editor is around.
-- **Should a student who is short hold up the fix for a recall?** They do, even if they have nothing
-  to do with it, until they're added or their minimum is lowered. The other way is to exempt a
-  second release, which would let a book be finished with someone short.
-- **Is removing a tag enough after a withdrawal?** Yes. An editor can untag the student and keep the
-  same photo, and only the adviser's signoff stops that. The desk could insist on new content, though
-  that wouldn't notice a new photo at an old link.
-- **Should history keep a page's old content and tags?** It doesn't. Any editor may overwrite or
-  clear any page that isn't released, even one that's signed off, and the desk can't bring it back.
-- **Should consent have a history?** A student's record keeps only the latest change, with who made
-  it and when. A grant names no version, so one that's sent from an old screen replaces a newer
-  withdrawal, though the reopened pages stay open. Removing a student removes their record.
+- **What if a withdrawal's `version` isn't a whole number?** It's ignored, whatever it is, since no
+  `version` may get a withdrawal refused. A grant with such a `version` gets 400.
+- **Is a page's tag a student's record?** No. `consent_version` is in the roster and in each reply
+  about one student, but not in a page's `students` or in a list of who is `short`.
 
 ## Rules that must always hold
 1. Only an adviser signs off on a page, releases a signature, records consent, or sets the budget
@@ -43,8 +24,35 @@
    consent can always be withdrawn.
 9. A student's recalled pages are those that showed them when they were last released. No edit to
    a recalled page changes that.
+10. A withdrawal is only ever replaced by a grant that names it, and no `version` ever gets a
+    withdrawal refused.
+11. While a student is on the roster, every change to their consent is in their history, which is
+    never rewritten and whose newest entry is their consent now.
+12. A signoff's entry shows exactly what was signed off, for good.
 
 ## Other rules
+The owner has decided these:
+- The book has a minimum, and an adviser may give a student their own.
+- An appearance is one page that's tagged with the student, even a draft that can't yet be finished.
+  Two photos on a page count once, and a photo that's tagged on both pages of a spread counts twice.
+- Consent that was never recorded isn't consent. Such a student may be tagged on a draft, but that
+  page can't be finished.
+- Only a new release of its signature ends a page's recall. Any student who is short holds that
+  release up, even if they have nothing to do with the recall.
+- An adviser may do an editor's work, and may then sign off on it. Any editor may edit or clear any
+  page that isn't released.
+- After a withdrawal, an editor can untag the student and keep the same content. It's the adviser's
+  signoff that checks that the photo is gone.
+- Removing a student removes their record, with its history of consent.
+- A student's `consent_version` is 0 until a decision is recorded, and goes up by one with each
+  decision that changes their consent. Nothing else moves it.
+- Only a grant for a student whose consent is `withdrawn` has to give that version.
+- Being in an old signoff's entry isn't an appearance, and doesn't stop a student from being removed.
+  Sending that entry's `content` and `students` back is an ordinary edit.
+- In data from before consent had a history, a student's recorded decision is their version 1 and
+  their only entry. Signoffs from that time have no `content` or `students`.
+
+The rest are the builder's:
 - A new book has a budget of 0, so nothing can be laid out until an adviser sets one.
 - The budget is a whole number of signatures. It can't be cut past a spread, a laid-out page, or a
   page that has ever been released. The size of a signature is fixed from the first release.
