@@ -50,8 +50,14 @@ pub fn new_student(name: Str) -> Text { adviser().post("/students", named(name))
 pub fn version_of(page: Int) -> Int { adviser().get("/pages/{page}").int_at("version") }
 
 // This and `act` send the page's current version, unless they're given another.
-pub fn put_page(client: TestClient, page: Int, students: [Text], version: Int? = none) -> Reply {
-  layout = seen(page, version).put("content", "Chess club").put("students", students)
+pub fn put_page(
+  client: TestClient,
+  page: Int,
+  students: [Text],
+  version: Int? = none,
+  content: Str = "Chess club",
+) -> Reply {
+  layout = seen(page, version).put("content", content).put("students", students)
   client.put("/pages/{page}", layout.finish())
 }
 

@@ -53,6 +53,7 @@ pub fn record(
     at: tx.now,
     note,
     student,
+    approved: if action == :signed_off { state.layout(page) } else { none },
   }
 
   state.history.insert((page, status.version), entry)

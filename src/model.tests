@@ -36,6 +36,7 @@ type Step =
   | move(Role, Page, Move)
   | stale(Page, Move?)  // with the version before the page's own, and none for a layout
   | approve_all         // This brings a release within reach.
+  | restore(Page)       // Sends back what the page's first signoff approved.
   | release(Signature)
   | rework(Signature, Cast)  // Reopens that signature's first page, and gives it other tags.
   | consent(Pupil, Bool)
@@ -73,10 +74,15 @@ fn Role.person(self) -> Text {
   if self == :editor { "Eli" } else { the_adviser }
 }
 
+fn Run.put(edit self, role: Role, page: Int, version: Int, content: Str, tags: [Text]) {
+  reply = put_page(@client(role), page, tags, version, content)
+  expect_outcome(reply, @book.lay_out(role.person(), page, version, content, tags))
+}
+
+// The content differs from one version to the next, and is empty if nobody is pictured.
 fn Run.lay_out(edit self, role: Role, page: Int, version: Int, cast: [Pupil]) {
-  tags = cast.map(pupil => @id(pupil))
-  reply = put_page(@client(role), page, tags, version)
-  expect_outcome(reply, @book.lay_out(role.person(), page, version, tags))
+  content = if cast.is_empty() { "" } else { "Take {version} of page {page}" }
+  @put(role, page, version, content, cast.map(pupil => @id(pupil)))
 }
 
 fn Run.move(edit self, role: Role, page: Int, version: Int, move: Move) {
@@ -118,6 +124,13 @@ fn Run.take_step(edit self, step: Step) {
       if @book.sheets[page].stage() == :empty { @lay_out(:editor, page, @version(page), []) }
       @move_from(:draft, :editor, page, :finish)
       @move_from(:finished, :adviser, page, :signoff)
+    }
+    :restore(page) => {
+      signoff =
+        @book.sheets[page].events.first_where(event => event.stage == :signed_off) else return
+      (content, tags) =
+        (signoff.content else panic("no content"), signoff.students else panic("no tags"))
+      @put(:editor, page, @version(page), content, tags)
     }
     :release(signature) => @release(signature)
     :rework(signature, cast) => {
@@ -335,5 +348,6 @@ test "the server agrees with a plain model, through a recall, a smaller budget a
     :release(1),
     :leave_or_join(:cy),
     :lay_out(:editor, 3, [:cy]),
+    :restore(3),
   ])
 }

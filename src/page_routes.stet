@@ -71,6 +71,8 @@ data EntryView is Json {
   at: Moment,
   note: Text?,
   student: Text?,
+  content: Text?,  // This and `students` are what a signoff approved.
+  students: List<Text>?,
 }
 
 data HistoryView is Json { entries: List<EntryView>, next: Text? }
@@ -84,8 +86,9 @@ fn show_history(_: SignedIn<Text>, request: Request, number: Int, cursor: Cursor
     if not state.binding.has_page(number) and state.version(number) == 0 { fail error.not_found() }
     entries = state.history.all().under(number).reversed()
     found = entries.page(cursor.from, entries_per_reply, ((_, version), entry) => {
-      Entry { action, stage, needs_recall, by, at, note, student } = entry
-      EntryView { version, action, stage, needs_recall, by, at, note, student }
+      Entry { action, stage, needs_recall, by, at, note, student, approved } = entry
+      (content, students) = (approved?.content, approved?.students)
+      EntryView { version, action, stage, needs_recall, by, at, note, student, content, students }
     })
 
     HistoryView { entries: found.items, next: found.next }

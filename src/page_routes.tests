@@ -1,8 +1,8 @@
 import tasks
 import server/scenarios
 import ./desk {
-  act, adviser, approve, stage_of, new_editor, new_student, open_desk, put_page, refusal, set_book,
-  version_of, with_server,
+  act, adviser, approve, consenting_student, stage_of, new_editor, new_student, open_desk, put_page,
+  refusal, set_book, version_of, with_server,
 }
 
 with scenarios
@@ -73,6 +73,23 @@ test "history says who did what, even after the page is cleared and its editor i
     expect history.text_at("entries.1.action") == "laid_out"
     expect history.text_at("entries.1.by.name") == "Eli"
     expect adviser().get("/pages/9/history").status() == 404
+  })
+}
+
+test "a signoff's entry keeps the page's tags in order, and can be sent back to restore the page" {
+  with_server(() => {
+    editor = open_desk()
+    (ann, bo, cy) = (consenting_student("Ann"), consenting_student("Bo"), consenting_student("Cy"))
+    approve(editor, 1, [bo, cy, ann, bo])
+    approved = editor.get("/pages/1")
+    expect put_page(editor, 1, [], content: "A mistake").status() == 200
+
+    history = editor.get("/pages/1/history")
+    expect history.json_at("entries.1.students") == json.encode([bo, cy, ann])
+    students = json.decode<List<Text>>(history.json_at("entries.1.students"))
+    restored = put_page(editor, 1, students, content: history.text_at("entries.1.content"))
+    expect restored.text_at("stage") == "draft" and restored.text_at("content") == "Chess club"
+    expect restored.json_at("students") == approved.json_at("students")
   })
 }
 

@@ -17,11 +17,18 @@ pub data Event is Json {
   needs_recall: Bool,
   by: Person,
   student: Text? = none,
+  content: Text? = none,
+  students: List<Text>? = none,
 }
 
-// A page is its tags, the tags that it had when it was last sent to the printer, and its history.
-// All else about it is worked out from those.
-pub data Sheet { tags: List<Text> = [], sent_tags: List<Text> = [], events: List<Event> = [] }
+// A page is its content and tags, the tags that it had when it was last sent to the printer, and
+// its history. All else about it is worked out from those.
+pub data Sheet {
+  content: Text = "",
+  tags: List<Text> = [],
+  sent_tags: List<Text> = [],
+  events: List<Event> = [],
+}
 
 pub fn Sheet.stage(self) -> Stage { @events.last()?.stage else :empty }
 pub fn Sheet.was_ever_released(self) -> Bool { @events.any(event => event.stage == :released) }
@@ -30,7 +37,13 @@ pub fn Sheet.needs_recall(self) -> Bool { @was_ever_released() and @stage() != :
 fn Sheet.log(edit self, action: Str, stage: Stage, by: Str, take student: Text? = none) {
   needs_recall = @was_ever_released() and stage != :released
   version = @events.size + 1
-  @events.push(Event { version, action, stage, needs_recall, by: Person { name: by }, student })
+  var event = Event { version, action, stage, needs_recall, by: Person { name: by }, student }
+  if action == "signed_off" {
+    event.content = @content
+    event.students = @tags
+  }
+
+  @events.push(event)
 }
 
 pub data Member { id: Text, name: Text, consent: Consent = :pending, own_minimum: Int? = none }
@@ -131,7 +144,14 @@ pub fn Book.remove_spread(edit self, spread: Int) -> Refusals {
   []
 }
 
-pub fn Book.lay_out(edit self, by: Str, page: Int, version: Int, tags: [Text]) -> Refusals {
+pub fn Book.lay_out(
+  edit self,
+  by: Str,
+  page: Int,
+  version: Int,
+  content: Str,
+  tags: [Text],
+) -> Refusals {
   refusals = reasons([
     (page > @budget, "409 over_budget"),
     (not @spreads.any(spread => facing_pages(spread).has(page)), "409 no_spread"),
@@ -141,7 +161,9 @@ pub fn Book.lay_out(edit self, by: Str, page: Int, version: Int, tags: [Text]) -
   ])
 
   if refusals.is_empty() {
-    @sheets[page].tags = copy tags
+    @sheets[page].content = content
+    @sheets[page].tags = []
+    for id in tags { @sheets[page].tags.push_unique(id) }
     @sheets[page].log("laid_out", :draft, by)
   }
 
@@ -167,6 +189,7 @@ pub fn Book.move(edit self, by: Str, page: Int, version: Int, move: Move) -> Ref
   edit sheet = @sheets[page]
   match move {
     :clear => {
+      sheet.content = ""
       sheet.tags = []
       sheet.log("cleared", :empty, by)
     }

@@ -84,6 +84,12 @@ pub State is saved_state.Stored {
     )
     proved require kept_records
 
+    kept_approvals = tx.keeps_rule(
+      "a signoff's entry has just what was signed off",
+      has_true_approvals(before, after),
+    )
+    proved require kept_approvals
+
     // Those only look at the rows that changed. These are about the whole book, and never run.
     if not tx.skips_proof {
       proved require if before.is_sound() { after.is_sound() }
@@ -258,6 +264,15 @@ fn has_true_entries(before: State, after: State, tx: Tx) -> Bool {
       and leads_to(entry.action) == status.stage
       and entry.by.id == tx.user_id
       and entry.at == tx.now
+  })
+}
+
+// `keeps_history` then keeps the entry as it is.
+fn has_true_approvals(before: State, after: State) -> Bool {
+  after.history.all_changes(before.history, ((page, _), _, later) => {
+    entry = later else return false
+    if entry.action != :signed_off { return entry.approved is none }
+    entry.approved is not none and entry.approved == after.layouts.get(page)
   })
 }
 

@@ -82,7 +82,8 @@ pub type Action =
 pub type Note = Text where it.char_count() <= 1_000, "must be at most 1,000 characters"
 
 // `stage` and `needs_recall` are how the action left the page, and `student` is whose consent was
-// withdrawn.
+// withdrawn. `approved` is what was signed off, and is missing from signoffs that older builds
+// saved.
 pub data Entry {
   action: Action,
   stage: Stage,
@@ -91,6 +92,7 @@ pub data Entry {
   at: Moment,
   note: Note? = none,
   student: Text? = none,
+  approved: Layout? = none,
 }
 
 pub data EntryIndexes { author: store.Index<Text> }

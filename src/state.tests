@@ -42,7 +42,8 @@ fn State.move(
 ) {
   (version, by) = (@version(page) + 1, eli)
   action = Action.all.first_where(action => leads_to(action) == stage) else panic("no such action")
-  entry = Entry { action, stage, needs_recall, by, at: Moment.epoch(), student }
+  approved = if stage == :signed_off { @layouts.get(page) } else { none }
+  entry = Entry { action, stage, needs_recall, by, at: Moment.epoch(), student, approved }
   @history.insert((page, version), entry)
   @statuses.put(page, Status { stage, version, needs_recall })
 }
@@ -311,6 +312,34 @@ test "a history entry is true" {
   })
 
   expect broken == records_rule
+}
+
+test "a signoff's entry has just what was signed off, and no other entry has a page's content" {
+  stage = each(Stage.signed_off, :draft)
+  approved: Layout? = each(none, showing(["ann"]), showing([]), showing(["ann", "bo"]), Layout {
+    content: "Chess club",
+    students: ["ann"],
+  })
+
+  broken = broken_rule(small_book_with(1, :finished), adviser_role, state => {
+    state.move(1, stage)
+    expect state.history.update((1, 3), entry => { entry.approved = approved })
+  })
+
+  is_true = if stage == :signed_off { approved == showing(["ann"]) } else { approved is none }
+  if is_true {
+    expect broken is none
+  } else {
+    expect broken == "a signoff's entry has just what was signed off"
+  }
+}
+
+test "what was signed off isn't changed afterwards" {
+  broken = broken_rule(small_book_with(1, :signed_off), adviser_role, state => {
+    expect state.history.update((1, 2), entry => { entry.approved = showing([]) })
+  })
+
+  expect broken == "every change to a page stays in its history"
 }
 
 test "consent isn't granted without a record of who did it and when" {
