@@ -1,5 +1,5 @@
 import tasks
-import server/scenarios
+import server/scenarios { move_clock, stored_rows }
 import ./desk {
   act, adviser, approve, consenting_student, new_student, open_desk, put_consent, put_page, refusal,
   stage_of, stages, with_server,
@@ -62,5 +62,49 @@ test "a withdrawal that races a signoff leaves the page open" {
     }))
 
     expect stage_of(1) == "draft"
+  })
+}
+
+test "a long history of consent comes in parts, which a new decision doesn't shift" {
+  with_server(() => {
+    (editor, ann, bo) = (open_desk(), new_student("Ann"), consenting_student("Bo"))
+    path = "/students/{ann}/consent/history"
+    for version in 0..100 {
+      expect put_consent(adviser(), ann, version % 2 == 0).status() == 200
+    }
+
+    whole = editor.get(path)
+    expect whole.int_at("entries.size") == 100 and not whole.body.contains("next")
+
+    expect put_consent(adviser(), ann, true).status() == 200
+    first = editor.get(path)
+    expect first.int_at("entries.size") == 100 and first.int_at("entries.0.version") == 101
+    expect first.int_at("entries.99.version") == 2
+    expect put_consent(adviser(), ann, false).status() == 200
+    rest = editor.get("{path}?from={first.text_at("next")}")
+    expect rest.int_at("entries.size") == 1 and rest.int_at("entries.0.version") == 1
+    expect not rest.body.contains("next")
+
+    // Any other cursor starts again, so it skips nothing.
+    for cursor in ["", "1", "{bo}-1", "{ann}-", "{ann}-0", "{ann}--1", "{ann}-103"] {
+      expect editor.get("{path}?from={cursor}").body == editor.get(path).body
+    }
+  })
+}
+
+test "an entry keeps its time, and removing a student removes their history and nobody else's" {
+  with_server(() => {
+    (ann, bo) = (consenting_student("Ann"), consenting_student("Bo"))
+    granted_at = adviser().get("/students/{bo}").text_at("consent_recorded.at")
+    move_clock(-1h)
+    expect put_consent(adviser(), ann, false).status() == 200
+    withdrawn_at = put_consent(adviser(), bo, false).text_at("consent_recorded.at")
+    expect stored_rows("past_decisions").size == 2
+
+    expect adviser().delete("/students/{ann}").status() == 204
+    expect stored_rows("past_decisions").size == 1
+    history = adviser().get("/students/{bo}/consent/history")
+    expect history.text_at("entries.0.at") == withdrawn_at
+    expect history.text_at("entries.1.at") == granted_at
   })
 }

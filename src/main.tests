@@ -54,6 +54,8 @@ const routes_with_values: List<Text> = [
   "DELETE /students/*",
   "PUT /students/*/name",
   "PUT /students/*/consent",
+  "GET /students/*/consent/history",
+  "GET /students/nobody/consent/history?from=*",
   "PUT /students/*/minimum",
   "DELETE /students/*/minimum",
   "GET /spreads/*",

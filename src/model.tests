@@ -6,7 +6,8 @@ import ./desk {
   start_spread, with_server,
 }
 import ./plain_book {
-  Book, Consent, Event, facing_pages, last_page, Member, Move, Refusals, Short, Stage, the_adviser,
+  Book, Consent, Decision, Event, facing_pages, last_page, Member, Move, Refusals, Short, Stage,
+  the_adviser,
 }
 
 with scenarios
@@ -189,7 +190,15 @@ data ShownSignature is Json { number: Int, status: Text, pages: List<ShownPage> 
 data ShownSpread is Json { number: Int, signatures: List<Int>, pages: List<ShownPage> }
 data ShownRecall is Json { page: Int, signature: Int, stage: Stage }
 data ShownTag is Json { id: Text, name: Text, consent: Consent }
-data ShownStudent is Json { id: Text, name: Text, consent: Consent, minimum: Int, appearances: Int }
+
+data ShownStudent is Json {
+  id: Text,
+  name: Text,
+  consent: Consent,
+  consent_version: Int,
+  minimum: Int,
+  appearances: Int,
+}
 
 fn Run.list<T: Json + Owned>(self, path: Str, field: Str) -> List<T> {
   json.decode<List<T>>(@editor.get(path).json_at(field))
@@ -229,7 +238,8 @@ fn Run.compare(self) {
   expect @list<ShownStudent>("/students", "students") == @book.roster.map(member => ShownStudent {
     id: member.id,
     name: member.name,
-    consent: member.consent,
+    consent: member.consent(),
+    consent_version: member.decisions.size,
     minimum: member.own_minimum else @book.minimum,
     appearances: @book.pages_with(member.id).size,
   })
@@ -262,7 +272,7 @@ fn Run.compare_details(self) {
       == tagged.map(member => ShownTag {
         id: member.id,
         name: member.name,
-        consent: member.consent,
+        consent: member.consent(),
       })
   }
 
@@ -271,6 +281,8 @@ fn Run.compare_details(self) {
     expect shown.json_at("pages") == json.encode(@book.pages_with(member.id))
     expect shown.json_at("recalled_pages")
       == json.encode(sent.filter(page => @book.sheets[page].needs_recall()))
+    expect @list<Decision>("/students/{member.id}/consent/history", "entries")
+      == member.decisions.reversed()
   }
 }
 

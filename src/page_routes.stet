@@ -76,9 +76,9 @@ data EntryView is Json {
 }
 
 data HistoryView is Json { entries: List<EntryView>, next: Text? }
-data Cursor is http.Query { from: Text = "" }
+pub data Cursor is http.Query { from: Text = "" }
 
-const entries_per_reply = 100
+pub const entries_per_reply = 100
 
 // The newest entry comes first.
 fn show_history(_: SignedIn<Text>, request: Request, number: Int, cursor: Cursor) -> HistoryView {

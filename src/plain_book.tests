@@ -46,7 +46,16 @@ fn Sheet.log(edit self, action: Str, stage: Stage, by: Str, take student: Text? 
   @events.push(event)
 }
 
-pub data Member { id: Text, name: Text, consent: Consent = :pending, own_minimum: Int? = none }
+// One entry of a student's history of consent.
+pub data Decision is Json { version: Int, granted: Bool, by: Person }
+
+pub data Member { id: Text, name: Text, decisions: List<Decision> = [], own_minimum: Int? = none }
+
+pub fn Member.consent(self) -> Consent {
+  latest = @decisions.last() else return :pending
+  if latest.granted { :granted } else { :withdrawn }
+}
+
 pub data Short is Json { id: Text, name: Text, appearances: Int, minimum: Int }
 
 pub const last_page = 9
@@ -96,7 +105,7 @@ pub fn Book.position(self, id: Str) -> Int? { @roster.find_where(member => membe
 
 pub fn Book.short(self) -> List<Short> {
   @roster
-    .filter(member => member.consent == :granted)
+    .filter(member => member.consent() == :granted)
     .map(member => Short {
       id: member.id,
       name: member.name,
@@ -175,7 +184,7 @@ pub fn Book.move(edit self, by: Str, page: Int, version: Int, move: Move) -> Ref
   stage = @sheets[page].stage()
   if stage == :empty { return ["404 not_found"] }
   lacks_consent =
-    @roster.any(member => member.consent != :granted and @sheets[page].tags.has(member.id))
+    @roster.any(member => member.consent() != :granted and @sheets[page].tags.has(member.id))
   refusals = reasons([
     (version != @sheets[page].events.size, "409 stale_version"),
     (move == :clear and stage == :released, "409 page_released"),
@@ -222,13 +231,15 @@ pub fn Book.change_member(edit self, id: Str, change: fn(edit Member)) -> Refusa
 
 pub fn Book.set_consent(edit self, id: Str, granted: Bool) -> Refusals {
   at = @position(id) else return ["404 not_found"]
-  if not granted and @roster[at].consent != :withdrawn {
+  if @roster[at].decisions.last()?.granted == granted { return [] }
+  if not granted {
     for page in @pages_with(id) {
       @sheets[page].log("consent_withdrawn", :draft, the_adviser, id)
     }
   }
 
-  @roster[at].consent = if granted { :granted } else { :withdrawn }
+  version = @roster[at].decisions.size + 1
+  @roster[at].decisions.push(Decision { version, granted, by: Person { name: the_adviser } })
   []
 }
 

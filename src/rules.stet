@@ -21,6 +21,7 @@ pub State is saved_state.Stored {
       layouts: _,
       statuses: _,
       superseded: _,
+      past_decisions: _,
       history: _,
     } = after
 

@@ -27,6 +27,29 @@ pub data Student {
   consent: Consent = :pending,
   consent_recorded: Recorded? = none,
   own_minimum: Minimum? = none,  // This replaces the book's.
+
+  // How many decisions came before the recorded one. Older builds kept none of those.
+  replaced_decisions: Size = 0,
+}
+
+// A decision that changed a student's consent.
+pub data Decision { granted: Bool, recorded: Recorded }
+
+pub fn Student.latest_decision(self) -> Decision? {
+  claim match result {
+    some(decision) =>
+      @consent_recorded == decision.recorded and decision.granted == (@consent is :granted)
+    none => @consent_recorded is none
+  }
+
+  Decision { granted: @consent == :granted, recorded: try @consent_recorded }
+}
+
+// How many decisions have changed the student's consent.
+pub fn Student.consent_version(self) -> Int {
+  claim result == if @consent_recorded is not none { 1 + @replaced_decisions } else { 0 }
+
+  if @consent_recorded is none { 0 } else { @replaced_decisions + 1 }
 }
 
 pub data Editor { name: Name, token_hash: Text }
@@ -114,6 +137,9 @@ pub type State {
   // It's usually tiny, and an index would slow a release, which may remove a signature's worth.
   pub superseded: store.Table<Int, Layout> = store.Table(),
 
+  // By student, and then by consent version. The latest decision is in the student's own row.
+  pub past_decisions: store.Table<(Text, Int), Decision> = store.Table(),
+
   // By page, and then by the version that the entry gave it.
   pub history: store.Table<(Int, Int), Entry, store.InMemory, EntryIndexes> = store.Table(),
 }
@@ -149,6 +175,13 @@ pub fn State.consents(self, student: Str) -> Bool {
   claim result == (@students.row(student) is some(row) and row.consent == :granted)
 
   @students.get(student)?.consent == :granted
+}
+
+// The entry in a student's history of consent that has this version.
+pub fn State.decision(self, id: Str, version: Int) -> Decision? {
+  student = try @students.get(id)
+  if version == student.consent_version() { return student.latest_decision() }
+  @past_decisions.get((id, version))
 }
 
 // A page that isn't laid out is blank.

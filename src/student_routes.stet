@@ -6,12 +6,14 @@ import server/verbs { Verbs }
 import ./access { Adviser }
 import ./consent
 import ./coverage { Shortfall }
-import ./state { Consent, database, Minimum, Name, Recorded, State, Student }
+import ./page_routes { Cursor, entries_per_reply }
+import ./state { Author, Consent, Decision, database, Minimum, Name, Recorded, State, Student }
 import ./students
 
 pub fn add_routes(edit router: http.Router<Text>) {
   router.read("GET /students", list)
   router.read("GET /students/:id", show)
+  router.read("GET /students/:id/consent/history", show_consent_history)
   router.write("POST /students", add)
   router.write("PUT /students/:id/name", rename)
   router.write("PUT /students/:id/consent", set_consent)
@@ -26,6 +28,7 @@ data StudentView is Json {
   id: Text,
   name: Text,
   consent: Consent,
+  consent_version: Int,
   consent_recorded: Recorded?,
   minimum: Int,
   appearances: Int,
@@ -41,6 +44,7 @@ fn summary(state: State, id: Str) -> StudentView {
     id,
     name: student.name,
     consent: student.consent,
+    consent_version: student.consent_version(),
     consent_recorded: student.consent_recorded,
     minimum: coverage.minimum_for(state, student),
     appearances: coverage.appearances(state, id),
@@ -62,6 +66,38 @@ fn show(_: SignedIn<Text>, request: Request, id: Str) -> StudentView {
   database.read(request, state => student_view(state, id))
 }
 
+data DecisionView is Json { version: Int, granted: Bool, by: Author, at: Moment }
+data ConsentHistory is Json { entries: List<DecisionView>, next: Text? }
+
+// The newest entry comes first. It isn't in the same table as the rest, so the cursor is our own:
+// the student's id and the version to go on from. As in a page's history, any other starts again.
+fn consent_history(state: State, id: Str, cursor: Str) -> ConsentHistory {
+  latest = error.found(state.students.get(id)).consent_version()
+  newest = if cursor.strip_prefix("{id}-")?.to_int() is some(from) and 1 <= from <= latest {
+    from
+  } else {
+    latest
+  }
+
+  count = min(newest, entries_per_reply)
+  entries = List.filled_by(count, i => {
+    version = newest - i
+    Decision { granted, recorded } = state.decision(id, version) else panic("a history has no gaps")
+    DecisionView { version, granted, by: recorded.by, at: recorded.at }
+  })
+
+  ConsentHistory { entries, next: if newest > count { "{id}-{newest - count}" } else { none } }
+}
+
+fn show_consent_history(
+  _: SignedIn<Text>,
+  request: Request,
+  id: Str,
+  cursor: Cursor,
+) -> ConsentHistory {
+  database.read(request, state => consent_history(state, id, cursor.from))
+}
+
 data Named is Json { name: Name }
 
 fn add(adviser: Adviser, request: Request, named: Named) -> Response {
@@ -78,9 +114,9 @@ fn rename(adviser: Adviser, request: Request, id: Str, named: Named) -> Response
   })
 }
 
-data Decision is Json { granted: Bool }
+data NewDecision is Json { granted: Bool }
 
-fn set_consent(adviser: Adviser, request: Request, id: Str, decision: Decision) -> Response {
+fn set_consent(adviser: Adviser, request: Request, id: Str, decision: NewDecision) -> Response {
   database.write(request, adviser, (state, tx) => {
     if decision.granted {
       consent.grant(edit state, tx, id)

@@ -80,4 +80,5 @@ pub fn remove(edit state: State, tx: Tx, id: Str) {
   }
 
   state.students.remove(id)
+  _ = state.past_decisions.remove_range(:under(id))
 }
