@@ -91,6 +91,12 @@ pub State is saved_state.Stored {
     )
     proved require kept_approvals
 
+    kept_decisions = tx.keeps_rule(
+      "every change to a student's consent stays in their history",
+      counts_decisions(before, after) and keeps_past_decisions(before, after),
+    )
+    proved require kept_decisions
+
     // Those only look at the rows that changed. These are about the whole book, and never run.
     if not tx.skips_proof {
       proved require if before.is_sound() { after.is_sound() }
@@ -287,5 +293,33 @@ fn has_true_consent_records(before: State, after: State, tx: Tx) -> Bool {
         and recorded.by.id == tx.user_id
         and recorded.at == tx.now
     }
+  })
+}
+
+// Each change of consent takes the next version, and leaves the last in the history. It's never a
+// change back to `pending`, after which a grant wouldn't have to name a withdrawal.
+fn counts_decisions(before: State, after: State) -> Bool {
+  after.students.all_changes(before.students, (id, earlier, later) => {
+    student = later else return after.past_decisions.count_under(id) == 0
+    version = earlier?.consent_version() else 0
+    if student.consent == (earlier?.consent else :pending) {
+      student.consent_version() == version
+    } else {
+      student.consent != :pending
+        and student.consent_version() == version + 1
+        and (version == 0 or after.past_decisions.has((id, version)))
+    }
+  })
+}
+
+// A row is added only for the decision that has just been replaced, and goes only with its student.
+fn keeps_past_decisions(before: State, after: State) -> Bool {
+  after.past_decisions.all_changes(before.past_decisions, ((id, version), earlier, later) => {
+    decision = later else return not after.students.has(id)
+    student = before.students.get(id) else return false
+    earlier is none
+      and version == student.consent_version()
+      and student.latest_decision() == decision
+      and after.students.get(id)?.consent_version() == version + 1
   })
 }

@@ -362,3 +362,66 @@ test "consent isn't granted without a record of who did it and when" {
 
   if recorded == true_record { expect broken is none } else { expect broken == records_rule }
 }
+
+const decisions_rule = "every change to a student's consent stays in their history"
+
+fn decided(granted: Bool) -> Decision {
+  Decision { granted, recorded: Recorded { by: eli, at: Moment.epoch() } }
+}
+
+// Cy's consent was granted, and then withdrawn.
+fn book_with_cy_withdrawn() -> State {
+  var state = small_book()
+  state.students.put("cy", Student {
+    name: "Cy",
+    consent: :withdrawn,
+    consent_recorded: decided(false).recorded,
+    replaced_decisions: 1,
+  })
+
+  state.past_decisions.put(("cy", 1), decided(true))
+  state
+}
+
+fn State.edit_cy(edit self, change: fn(edit Student)) { expect @students.update("cy", change) }
+
+fn State.grant_cy(edit self) {
+  @past_decisions.put(("cy", 2), decided(false))
+  @edit_cy(cy => {
+    cy.consent = :granted
+    cy.replaced_decisions = 2
+  })
+}
+
+type Cover = lose_withdrawal | falsify_withdrawal | same_version | skip_version | back_to_pending
+
+test "a change of consent takes the next version, and leaves the last one in the history" {
+  before = book_with_cy_withdrawn()
+  expect broken_rule(before, adviser_role, state => state.grant_cy()) is none
+  broken = broken_rule(before, adviser_role, state => {
+    state.grant_cy()
+    match each(Cover.all) {
+      :lose_withdrawal => state.past_decisions.remove(("cy", 2))
+      :falsify_withdrawal => state.past_decisions.put(("cy", 2), decided(true))
+      :same_version => state.edit_cy(cy => { cy.replaced_decisions = 1 })
+      :skip_version => state.edit_cy(cy => { cy.replaced_decisions = 3 })
+      :back_to_pending => state.edit_cy(cy => { cy.consent = :pending })
+    }
+  })
+
+  expect broken == decisions_rule
+}
+
+type Tampering = rewrite | erase | invent | move_version | outlive_student
+
+test "a history of consent is left alone between decisions, and goes with its student" {
+  broken = broken_rule(book_with_cy_withdrawn(), adviser_role, state => match each(Tampering.all) {
+    :rewrite => state.past_decisions.put(("cy", 1), decided(false))
+    :erase => state.past_decisions.remove(("cy", 1))
+    :invent => state.past_decisions.put((each("cy", "nobody"), each(2, 3)), decided(false))
+    :move_version => state.edit_cy(cy => { cy.replaced_decisions = 2 })
+    :outlive_student => state.students.remove("cy")
+  })
+
+  expect broken == decisions_rule
+}
