@@ -12,14 +12,27 @@ spec fn changes_only_consent(before: State, after: State, id: Str) -> Bool {
     and after.students.row(id)?.own_minimum == before.students.row(id)?.own_minimum
 }
 
-pub fn grant(edit state: State, tx: Tx, id: Str) {
-  claim succeeds == (tx.role >= access.adviser_role and (old state).students.has(id))
+// `seen` is the consent version that the caller gave. It only matters after a withdrawal, which
+// mustn't be replaced by someone who doesn't know of it.
+pub fn grant(edit state: State, tx: Tx, id: Str, seen: Int?) {
+  claim succeeds
+    == (tx.role >= access.adviser_role
+      and (old state).students.row(id) is some(earlier)
+      and (earlier.consent != :withdrawn or seen == earlier.consent_version()))
+  claim if fails { identical(state, old state) }
   claim if succeeds { state.consents(id) }
   claim changes_only_consent(old state, state, id)
   claim identical(state.statuses, (old state).statuses)
 
   access.check_adviser(tx)
   student = error.found(state.students.get(id))
+  if student.consent == :withdrawn and seen != student.consent_version() {
+    fail error.conflict(
+      "The student's consent was withdrawn. To replace that, give their current consent_version.",
+      code: "stale_version",
+    )
+  }
+
   if student.consent != :granted { record(edit state, tx, id, :granted) }
 }
 

@@ -1,8 +1,8 @@
 import tasks
-import server/scenarios { move_clock, stored_rows }
+import server/scenarios { Reply, move_clock, stored_rows }
 import ./desk {
-  act, adviser, approve, consenting_student, new_student, open_desk, put_consent, put_page, refusal,
-  stage_of, stages, with_server,
+  act, adviser, approve, consenting_student, new_student, open_desk, other_adviser, put_consent,
+  put_page, refusal, stage_of, stages, with_server,
 }
 
 with scenarios
@@ -15,7 +15,8 @@ test "a page can't be finished until an adviser has recorded consent for everyon
     expect put_consent(editor, bo, true).status() == 403
     expect put_consent(adviser(), bo, false).text_at("consent") == "withdrawn"
     expect refusal(act(editor, 1, "finish")) == "409 no_consent"
-    expect put_consent(adviser(), bo, true).text_at("consent_recorded.by.name") == "rivera"
+    expect put_consent(adviser(), bo, true, version: 1).text_at("consent_recorded.by.name")
+      == "rivera"
     expect act(editor, 1, "finish").status() == 200
     expect put_consent(adviser(), "nobody", false).status() == 404
   })
@@ -45,7 +46,7 @@ test "a withdrawal reopens every page that shows the student, and not even the f
     expect latest.text_at("entries.0.student") == ann and latest.int_at("entries.0.version") == 4
 
     // Granting it again brings back no signoff.
-    expect put_consent(adviser(), ann, true).status() == 200 and stage_of(2) == "draft"
+    expect put_consent(adviser(), ann, true, version: 2).status() == 200 and stage_of(2) == "draft"
   })
 }
 
@@ -70,13 +71,13 @@ test "a long history of consent comes in parts, which a new decision doesn't shi
     (editor, ann, bo) = (open_desk(), new_student("Ann"), consenting_student("Bo"))
     path = "/students/{ann}/consent/history"
     for version in 0..100 {
-      expect put_consent(adviser(), ann, version % 2 == 0).status() == 200
+      expect put_consent(adviser(), ann, version % 2 == 0, version).status() == 200
     }
 
     whole = editor.get(path)
     expect whole.int_at("entries.size") == 100 and not whole.body.contains("next")
 
-    expect put_consent(adviser(), ann, true).status() == 200
+    expect put_consent(adviser(), ann, true, version: 100).status() == 200
     first = editor.get(path)
     expect first.int_at("entries.size") == 100 and first.int_at("entries.0.version") == 101
     expect first.int_at("entries.99.version") == 2
@@ -106,5 +107,90 @@ test "an entry keeps its time, and removing a student removes their history and 
     history = adviser().get("/students/{bo}/consent/history")
     expect history.text_at("entries.0.at") == withdrawn_at
     expect history.text_at("entries.1.at") == granted_at
+  })
+}
+
+fn send_decision(student: Str, granted: Bool, version: Str) -> Reply {
+  adviser().put("/students/{student}/consent", "\{\"granted\": {granted}, \"version\": {version} }")
+}
+
+const odd_numbers: List<Text> = [
+  "null", "0", "-1", "3", "2.0", "9223372036854775807", "18446744073709551618",
+  "-99999999999999999999",
+]
+
+const not_numbers: List<Text> = [`"2"`, `""`, "1.5", "1e999", "true", "[2]", "\{}"]
+
+test "no version gets a withdrawal refused, even one that isn't a number" {
+  with_server(() => {
+    for version in odd_numbers + not_numbers {
+      ann = consenting_student("Ann")
+      for _ in 0..2 {
+        withdrawn = send_decision(ann, false, version)
+        expect withdrawn.text_at("consent") == "withdrawn"
+          and withdrawn.int_at("consent_version") == 2
+      }
+    }
+  })
+}
+
+test "a grant's version has to be a whole number, which only matters after a withdrawal" {
+  with_server(() => {
+    for version in odd_numbers {
+      ann = new_student("Ann")
+      for _ in 0..2 {
+        expect send_decision(ann, true, version).int_at("consent_version") == 1
+      }
+
+      for _ in 0..3 {
+        expect put_consent(adviser(), ann, false).int_at("consent_version") == 2
+      }
+
+      reply = send_decision(ann, true, version)
+      if version == "2.0" {
+        expect reply.int_at("consent_version") == 3
+      } else {
+        expect refusal(reply) == "409 stale_version"
+      }
+    }
+
+    bo = new_student("Bo")
+    for version in not_numbers {
+      reply = send_decision(bo, true, version)
+      expect refusal(reply) == "400 bad_request" and reply.text_at("field") == "version"
+    }
+
+    expect adviser().get("/students/{bo}").text_at("consent") == "pending"
+  })
+}
+
+test "a withdrawal that races a late grant always stands" {
+  with_server(() => {
+    ann = new_student("Ann")
+    replies = simulate(only: [], () => tasks.map_index(2, i => {
+      if i == 0 {
+        put_consent(adviser(), ann, false)
+      } else {
+        put_consent(other_adviser(), ann, true, version: 0)
+      }
+    }))
+
+    student = adviser().get("/students/{ann}")
+    expect replies[0].status() == 200 and student.text_at("consent") == "withdrawn"
+    was_grant_first = student.int_at("consent_version") == 2
+    expect replies[1].status() == if was_grant_first { 200 } else { 409 }
+  })
+}
+
+test "a retry of a grant doesn't replace a later withdrawal" {
+  with_server(() => {
+    (ann, okafor) = (new_student("Ann"), other_adviser().with_header("idempotency-key", "k"))
+    for _ in 0..2 {
+      expect put_consent(adviser(), ann, false).status() == 200
+      expect put_consent(okafor, ann, true, version: 1).int_at("consent_version") == 2
+    }
+
+    student = adviser().get("/students/{ann}")
+    expect student.text_at("consent") == "withdrawn" and student.int_at("consent_version") == 3
   })
 }

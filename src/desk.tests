@@ -3,8 +3,11 @@ import json
 import server/scenarios { Reply, TestClient, as_user }
 import ./main
 
+const advisers_setting =
+  "ADVISER_TOKENS=rivera:a-long-token-for-rivera,okafor:a-long-token-for-okafor"
+
 pub fn with_server(scene: fn()) {
-  scenarios.run(main.main, settings: ["ADVISER_TOKENS=rivera:a-long-token-for-rivera"], scene)
+  scenarios.run(main.main, settings: [advisers_setting], scene)
 }
 
 pub fn with_token(name: Str, token: Str) -> TestClient {
@@ -12,6 +15,7 @@ pub fn with_token(name: Str, token: Str) -> TestClient {
 }
 
 pub fn adviser() -> TestClient { with_token("rivera", "a-long-token-for-rivera") }
+pub fn other_adviser() -> TestClient { with_token("okafor", "a-long-token-for-okafor") }
 
 pub fn new_editor(name: Str) -> TestClient {
   with_token(name, adviser().post("/editors", named(name)).text_at("token"))
@@ -81,8 +85,10 @@ pub fn stage_of(page: Int) -> Text { adviser().get("/pages/{page}").text_at("sta
 // The stages of the book's eight pages, separated by spaces.
 pub fn stages() -> Text { List.filled_by(8, i => stage_of(i + 1)).join(" ") }
 
-pub fn put_consent(client: TestClient, student: Str, granted: Bool) -> Reply {
-  client.put("/students/{student}/consent", json.object().put("granted", granted).finish())
+pub fn put_consent(client: TestClient, student: Str, granted: Bool, version: Int? = none) -> Reply {
+  var decision = json.object().put("granted", granted)
+  if version is some(number) { decision = decision.put("version", number) }
+  client.put("/students/{student}/consent", decision.finish())
 }
 
 pub fn consenting_student(name: Str) -> Text {

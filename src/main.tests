@@ -22,12 +22,14 @@ test "whatever fails, a withdrawal happens whole or not at all, and is kept once
     reply = simulate(() => put_consent(adviser(), ann, false))
 
     student = editor.get("/students/{ann}")
+    history = editor.get("/students/{ann}/consent/history")
     if reply.end is :status(200) or student.text_at("consent") == "withdrawn" {
       expect student.text_at("consent") == "withdrawn"
         and student.json_at("recalled_pages") == "[4]"
+      expect history.int_at("entries.size") == 2 and history.json_at("entries.0.granted") == "false"
       expect stages() == "released released released draft draft empty empty empty"
     } else {
-      expect student.json_at("recalled_pages") == "[]"
+      expect student.json_at("recalled_pages") == "[]" and history.int_at("entries.size") == 1
       expect stages() == "released released released released signed_off empty empty empty"
     }
   })
@@ -120,9 +122,16 @@ test "the log has the decisions that would have to be made again after a restore
 fn set_up_staff(name: Str) -> Customer {
   (editor, student) = (open_desk(), consenting_student(name))
   for page in 1..=4 { approve(editor, page, [student]) }
+
+  // The test's own requests, as the adviser, may have given an earlier student a high minimum.
+  coverage = adviser().get("/coverage")
+  for i in 0..coverage.int_at("short.size") {
+    expect adviser().delete("/students/{coverage.text_at("short.{i}.id")}/minimum").status() == 200
+  }
+
   expect send_release(adviser(), 1).status() == 200
   for granted in [false, true] {
-    expect put_consent(adviser(), student, granted).status() == 200
+    expect put_consent(adviser(), student, granted, version: 2).status() == 200
   }
 
   for page in 5..=8 { approve(editor, page, [student]) }

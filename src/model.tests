@@ -17,6 +17,7 @@ type Page = Int where 1 <= it <= last_page
 type Spread = Int where 0 <= it <= 4
 type Signature = Int where 1 <= it <= 4
 type Small = Int where 0 <= it <= 2
+type Offset = Int where -1 <= it <= 1
 type Pupil = ann | bo | cy | di
 type Cast = List<Pupil> where it.size <= 3
 type Role = editor | adviser
@@ -39,8 +40,8 @@ type Step =
   | approve_all         // This brings a release within reach.
   | restore(Page)       // Sends back what the page's first signoff approved.
   | release(Signature)
-  | rework(Signature, Cast)  // Reopens that signature's first page, and gives it other tags.
-  | consent(Pupil, Bool)
+  | rework(Signature, Cast)        // Reopens that signature's first page, and gives it other tags.
+  | consent(Pupil, Bool, Offset?)  // with a version that's this far from the pupil's own, or none
   | own_minimum(Pupil, Small?)
   | rename(Pupil, Pupil)  // to another's name, so that names tie
   | leave_or_join(Pupil)
@@ -139,9 +140,14 @@ fn Run.take_step(edit self, step: Step) {
       @move_from(:released, :adviser, page, :reopen)
       @lay_out(:editor, page, @version(page), cast)
     }
-    :consent(pupil, granted) => {
+    :consent(pupil, granted, offset) => {
       id = @id(pupil)
-      expect_outcome(put_consent(adviser(), id, granted), @book.set_consent(id, granted))
+      current = @book.roster.first_where(member => member.id == id)?.decisions.size else 0
+      seen = offset.map(by => current + by)
+      expect_outcome(
+        put_consent(adviser(), id, granted, seen),
+        @book.set_consent(id, granted, seen),
+      )
     }
     :own_minimum(pupil, minimum) => {
       (id, path) = (@id(pupil), "/students/{@id(pupil)}/minimum")
@@ -292,9 +298,9 @@ fn opening(shape: Shape, released: [Signature]) -> List<Step> {
   var steps: List<Step> = [
     :reshape(shape),
     :set_minimum(1),
-    :consent(:ann, true),
-    :consent(:bo, true),
-    :consent(:di, true),
+    :consent(:ann, true, none),
+    :consent(:bo, true, none),
+    :consent(:di, true, none),
     :own_minimum(:di, 0),
   ]
 
@@ -344,15 +350,17 @@ test "the server agrees with a plain model, through a recall, a smaller budget a
   check_steps(each(Shape.three_of_two, :two_of_three, :two_of_four), released, [
     :lay_out(:editor, 6, [:ann, :cy]),
     :move(:editor, 6, :finish),
-    :consent(:cy, false),
-    :consent(:ann, false),
+    :consent(:cy, false, none),
+    :consent(:ann, false, none),
     :release(1),
     :strip_from(2),
     :reshape(:one_of_three),
     :reshape(:two_of_two),
     :reshape(:four_of_two),
     :crash,
-    :consent(:ann, true),
+    :consent(:ann, true, none),
+    :consent(:ann, true, -1),
+    :consent(:ann, true, 0),
     :own_minimum(:bo, 2),
     :approve_all,
     :release(1),

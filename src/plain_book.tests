@@ -229,9 +229,13 @@ pub fn Book.change_member(edit self, id: Str, change: fn(edit Member)) -> Refusa
   []
 }
 
-pub fn Book.set_consent(edit self, id: Str, granted: Bool) -> Refusals {
+pub fn Book.set_consent(edit self, id: Str, granted: Bool, seen: Int?) -> Refusals {
   at = @position(id) else return ["404 not_found"]
   if @roster[at].decisions.last()?.granted == granted { return [] }
+  if granted and @roster[at].decisions.last() is some(withdrawal) and seen != withdrawal.version {
+    return ["409 stale_version"]
+  }
+
   if not granted {
     for page in @pages_with(id) {
       @sheets[page].log("consent_withdrawn", :draft, the_adviser, id)

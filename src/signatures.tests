@@ -111,7 +111,7 @@ test "a withdrawal flags released pages for recall, until their signature is rel
     expect send_release(adviser(), 1).json_at("pages_not_signed_off") == "[4]"
 
     // None of these changes what the printer has.
-    expect put_consent(adviser(), ann, true).json_at("recalled_pages") == "[4]"
+    expect put_consent(adviser(), ann, true, version: 2).json_at("recalled_pages") == "[4]"
     expect act(editor, 4, "clear").json_at("needs_recall") == "true"
     approve(editor, 4, [])
     expect editor.get("/signatures/1").text_at("status") == "recalled"

@@ -114,12 +114,21 @@ fn rename(adviser: Adviser, request: Request, id: Str, named: Named) -> Response
   })
 }
 
-data NewDecision is Json { granted: Bool }
+// `version` is only read for a grant, so that no value of it can get a withdrawal refused.
+data NewDecision is Json { granted: Bool, version: json.RawJson? = none }
+
+// A whole number that doesn't fit in an Int is nobody's version, so it counts as none.
+fn NewDecision.seen_version(self) -> Int? {
+  text = (try @version).text()
+  if text == "null" or text.trim_prefix("-").bytes.all(c => c.is_digit()) { return text.to_int() }
+  error.check_field("version", json.try_decode<Int>(text), "must be a whole number")
+}
 
 fn set_consent(adviser: Adviser, request: Request, id: Str, decision: NewDecision) -> Response {
+  seen = if decision.granted { decision.seen_version() } else { none }
   database.write(request, adviser, (state, tx) => {
     if decision.granted {
-      consent.grant(edit state, tx, id)
+      consent.grant(edit state, tx, id, seen)
       tx.log_after_commit("granted consent for student {id}")
     } else {
       consent.withdraw(edit state, tx, id)
