@@ -6,8 +6,11 @@ import ./main
 const advisers_setting =
   "ADVISER_TOKENS=rivera:a-long-token-for-rivera,okafor:a-long-token-for-okafor"
 
-pub fn with_server(scene: fn()) {
-  scenarios.run(main.main, settings: [advisers_setting], scene)
+pub fn with_server(scene: fn()) { with_server_on([], scene) }
+
+// `files` are on the disk before the server starts.
+pub fn with_server_on(files: [(Str, [u8])], scene: fn()) {
+  scenarios.run(main.main, settings: [advisers_setting], files: files, scene)
 }
 
 pub fn with_token(name: Str, token: Str) -> TestClient {
