@@ -1,6 +1,7 @@
 // The routes for one page.
 import error
 import json { Json }
+import system
 import server/http { Request, Response, SignedIn }
 import server/verbs { Verbs }
 import ./access { Adviser }
@@ -85,11 +86,18 @@ fn show_history(_: SignedIn<Text>, request: Request, number: Int, cursor: Cursor
   database.read(request, state => {
     if not state.binding.has_page(number) and state.version(number) == 0 { fail error.not_found() }
     entries = state.history.all().under(number).reversed()
-    found = entries.page(cursor.from, entries_per_reply, ((_, version), entry) => {
-      Entry { action, stage, needs_recall, by, at, note, student, approved } = entry
-      (content, students) = (approved?.content, approved?.students)
-      EntryView { version, action, stage, needs_recall, by, at, note, student, content, students }
-    })
+
+    // Large signoffs would otherwise end a reply early. A full one is under 4 MB.
+    found = entries.page(
+      cursor.from,
+      entries_per_reply,
+      max_bytes: system.no_limit,
+      ((_, version), entry) => {
+        Entry { action, stage, needs_recall, by, at, note, student, approved } = entry
+        (content, students) = (approved?.content, approved?.students)
+        EntryView { version, action, stage, needs_recall, by, at, note, student, content, students }
+      },
+    )
 
     HistoryView { entries: found.items, next: found.next }
   })

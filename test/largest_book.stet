@@ -16,6 +16,8 @@ const clients = 8
 data Student is Json { id: Text, recalled_pages: List<Int> = [] }
 data Roster is Json { students: List<Student> }
 data Coverage is Json { short: List<Student> }
+data Entry is Json { version: Int, content: Text = "", students: List<Text> = [] }
+data History is Json { entries: List<Entry> }
 data Recall is Json { page: Int }
 data Recalls is Json { recalls: List<Recall> }
 
@@ -80,6 +82,12 @@ fn main() {
     for page in 1 + client..=page_count by clients { approve(api, page, 0, ids) }
   })
 
+  // A reply is full even if it has as many of the largest signoffs as it can.
+  for round in 1..=34 { approve(api, page_count, 3 * round, ids) }
+  if api.get_json<History>("/pages/{page_count}/history").entries.size != 100 {
+    panic("a page's history was cut short")
+  }
+
   for signature in 1..=page_count / signature_size {
     _ = send(api, "POST", "/signatures/{signature}/release", "")
   }
@@ -100,6 +108,19 @@ fn main() {
   if api.get_json<Recalls>("/recalls").recalls.size != still_recalled { panic("a recall was lost") }
   if api.get_json<Student>("/students/{ids[0]}").recalled_pages.size != still_recalled {
     panic("a copy that the printer has was forgotten")
+  }
+
+  signoff = api.get_json<History>("/pages/1/history").entries
+      .first_where(entry => entry.version == 3)
+    else panic("an entry was lost")
+  if signoff.content.size != 10_000
+      or signoff.students.size != tags_per_page
+      or not signoff.students.has(ids[0]) {
+    panic("what was signed off was lost")
+  }
+
+  if api.get_json<History>("/students/{ids[0]}/consent/history").entries.size != 2 {
+    panic("a decision on consent was lost")
   }
 
   _ = api.get("/spreads")
