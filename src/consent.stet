@@ -87,9 +87,9 @@ fn record(edit state: State, tx: Tx, id: Str, consent: Consent) {
   var student = state.students.get(id) else panic("the caller has just found the student")
   if student.latest_decision() is some(replaced) {
     state.past_decisions.insert((id, student.consent_version()), replaced)
-    student.replaced_decisions += 1
   }
 
+  student.replaced_decisions = student.consent_version()
   student.consent = consent
   student.consent_recorded = Recorded { by: access.author(state, tx), at: tx.now }
   state.students.put(id, student)

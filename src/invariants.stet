@@ -10,6 +10,8 @@ pub proof fn new_state_is_sound() {
   claim State {}.has_sent_whole_signatures()
   claim State {}.has_only_recalled_copies()
   claim State {}.has_full_history()
+  claim State {}.has_true_latest_decisions()
+  claim State {}.has_full_consent_history()
 }
 
 // Whoever is pictured on a page that has left its editors' hands consents to it.
@@ -91,6 +93,40 @@ spec fn State.has_full_history(self) -> Bool {
   every page: Int {
     @version(page) >= 0 and every version: Int {
       (@history.row((page, version)) is not none) == (1 <= version <= @version(page))
+    }
+  }
+}
+
+// A student's newest entry is their consent now, and they have none only while that's pending.
+spec fn State.has_true_latest_decisions(self) -> Bool {
+  every id: Text {
+    if @students.row(id) is some(student) {
+      match student.latest_decision() {
+        some(newest) => student.consent == if newest.granted { :granted } else { :withdrawn }
+        none => student.consent == :pending
+      }
+    }
+  }
+}
+
+// A history of consent has no gaps, no entry from its future that would block a withdrawal, and
+// nothing left once its student is removed.
+spec fn State.has_full_consent_history(self) -> Bool {
+  every id: Text {
+    every version: Int {
+      (@past_decisions.row((id, version)) is not none)
+        == (@students.row(id) is some(student) and 1 <= version < student.consent_version())
+    }
+  }
+}
+
+// No entry that could be read is lost or altered while its student is on the roster.
+spec fn remembers_decisions(before: State, after: State) -> Bool {
+  every id: Text {
+    every version: Int {
+      if after.students.row(id) is not none and before.decision(id, version) is not none {
+        after.decision(id, version) == before.decision(id, version)
+      }
     }
   }
 }

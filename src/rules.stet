@@ -110,6 +110,11 @@ pub State is saved_state.Stored {
       proved require if before.has_only_recalled_copies() { after.has_only_recalled_copies() }
       proved require if before.has_only_recalled_copies() { remembers_printed(before, after) }
       proved require if before.has_full_history() { after.has_full_history() }
+      proved require if before.has_true_latest_decisions() { after.has_true_latest_decisions() }
+
+      proved require if before.has_true_latest_decisions() and before.has_full_consent_history() {
+        after.has_full_consent_history() and remembers_decisions(before, after)
+      }
     }
   }
 }

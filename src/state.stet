@@ -179,6 +179,17 @@ pub fn State.consents(self, student: Str) -> Bool {
 
 // The entry in a student's history of consent that has this version.
 pub fn State.decision(self, id: Str, version: Int) -> Decision? {
+  claim if @students.row(id) is some(row) {
+    result
+      == if version == row.consent_version() {
+        row.latest_decision()
+      } else {
+        @past_decisions.row((id, version))
+      }
+  } else {
+    result is none
+  }
+
   student = try @students.get(id)
   if version == student.consent_version() { return student.latest_decision() }
   @past_decisions.get((id, version))

@@ -72,6 +72,16 @@ data ConsentHistory is Json { entries: List<DecisionView>, next: Text? }
 // The newest entry comes first. It isn't in the same table as the rest, so the cursor is our own:
 // the student's id and the version to go on from. As in a page's history, any other starts again.
 fn consent_history(state: State, id: Str, cursor: Str) -> ConsentHistory {
+  claim succeeds == state.students.has(id)
+  claim if succeeds {
+    every entry in result.entries {
+      state.decision(id, entry.version) is some(decision)
+        and entry.granted == decision.granted
+        and entry.by == decision.recorded.by
+        and entry.at == decision.recorded.at
+    }
+  }
+
   latest = error.found(state.students.get(id)).consent_version()
   newest = if cursor.strip_prefix("{id}-")?.to_int() is some(from) and 1 <= from <= latest {
     from
