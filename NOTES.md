@@ -1,10 +1,11 @@
 # Notes
 
 ## Open questions about the spec
-- **What if a withdrawal's `version` isn't a whole number?** It's ignored, whatever it is, since no
-  `version` may get a withdrawal refused. A grant with such a `version` gets 400.
-- **Is a page's tag a student's record?** No. `consent_version` is in the roster and in each reply
-  about one student, but not in a page's `students` or in a list of who is `short`.
+- **Is a column headed `Consent` ours?** No. Headings are compared exactly, so it's ignored like any
+  other column, and so is each "no" in it. The dry run then shows nothing granted or withdrawn.
+- **Should a sheet's "yes" count for someone whose withdrawal it can't find?** It does. If a student
+  who withdrew was removed, has another school id, or has none and a name that differs at all from
+  the sheet's, the row adds a new student who consents. The dry run lists them in `added`.
 
 ## Rules that must always hold
 1. Only an adviser signs off on a page, releases a signature, records consent, or sets the budget
@@ -29,6 +30,11 @@
 11. While a student is on the roster, every change to their consent is in their history, which is
     never rewritten and whose newest entry is their consent now.
 12. A signoff's entry shows exactly what was signed off, for good.
+13. No two students on the roster share a school id.
+14. A load of a sheet happens whole or not at all, even in a crash. If nothing has changed since its
+    dry run, it does exactly what that said.
+15. A load never replaces a withdrawal, and loading the same sheet again straight away changes
+    nothing.
 
 ## Other rules
 The owner has decided these:
@@ -51,6 +57,12 @@ The owner has decided these:
   Sending that entry's `content` and `students` back is an ordinary edit.
 - In data from before consent had a history, a student's recorded decision is their version 1 and
   their only entry. Signoffs from that time have no `content` or `students`.
+- A withdrawal's `version` is ignored, whatever it is. A grant whose `version` isn't a whole number
+  gets 400.
+- `consent_version` is in the roster and in each reply about one student, but not in a page's
+  `students` or in a list of who is `short`.
+- Each decision in a sheet has the effect that it would have alone, in the sheet's order. So a page
+  gets one entry for each of its students who is withdrawn.
 
 The rest are the builder's:
 - A new book has a budget of 0, so nothing can be laid out until an adviser sets one.
@@ -66,9 +78,17 @@ The rest are the builder's:
 - Recording the same decision on consent again changes nothing, not even who recorded it.
 - A withdrawal doesn't reopen a recalled page that the student has already been taken off. The page
   is still among their `recalled_pages`.
+- A school id can be changed, but not taken away.
+- A sheet's header is its first row that isn't empty. A row is empty only if the columns that we
+  ignore are too, and then it may have any number of cells. Tabs and no-break spaces count as spaces.
+- A sheet is read as CSV whatever its `Content-Type` says.
+- A row is `repeated` even if the earlier row with its school id is bad too.
+- A load logs each `yes` and `no` that isn't held, even one that changes nothing, as the consent route
+  does. A dry run logs none.
 - Every editor and adviser can read the whole book, the roster and each student's consent.
 - The log says who tried each write, but not what was in its URL. Once they're saved, it names each
   decision on consent, release, reopened page, removed student and revoked editor, by id or number.
 - Limits: 1,000 pages, 64 to a signature, 5,000 students, 1,000 editors, 1,000 tags and 10,000 bytes
   of content on a page, a minimum of 1,000, 200 characters in a name or a title and 1,000 in a note,
-  and 100,000 changes to pages for each editor's token.
+  and 100,000 changes to pages for each editor's token. A sheet has at most 2,000,000 bytes and
+  5,000 students.
