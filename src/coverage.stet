@@ -2,7 +2,13 @@
 import json { Json }
 import ./state { State, Student }
 
-pub data Shortfall is Json { id: Text, name: Text, appearances: Int, minimum: Int }
+pub data Shortfall is Json {
+  id: Text,
+  name: Text,
+  school_id: Text? = none,
+  appearances: Int,
+  minimum: Int,
+}
 
 // The number of pages that are tagged with the student, whatever their stage.
 spec fn pages_tagged(state: State, id: Str) -> Int {
@@ -15,7 +21,7 @@ pub spec fn is_short(state: State, id: Str) -> Bool {
     and pages_tagged(state, id) < (student.own_minimum else state.minimum)
 }
 
-// The list has each student who is short once, with their own name and numbers, and nobody else.
+// The list has each student who is short once, with their own details, and nobody else.
 pub spec fn says_who_is_short(state: State, list: [Shortfall]) -> Bool {
   (every short in list { is_short(state, short.id) and is_accurate(state, short) })
     and (every id: Text {
@@ -27,6 +33,7 @@ pub spec fn says_who_is_short(state: State, list: [Shortfall]) -> Bool {
 spec fn is_accurate(state: State, short: Shortfall) -> Bool {
   state.students.row(short.id) is some(student)
     and short.name == student.name
+    and short.school_id == student.school_id
     and short.appearances == pages_tagged(state, short.id)
     and short.minimum == (student.own_minimum else state.minimum)
 }
@@ -41,6 +48,6 @@ pub fn shortfalls(state: State) -> List<Shortfall> {
   state.students.all().to_list().filter_map(((id, student)) => {
     (count, minimum) = (appearances(state, id), minimum_for(state, student))
     if student.consent != :granted or count >= minimum { return none }
-    Shortfall { id, name: student.name, appearances: count, minimum }
+    Shortfall { id, name: student.name, school_id: student.school_id, appearances: count, minimum }
   })
 }

@@ -54,6 +54,14 @@ pub fn open_desk() -> TestClient {
 // Returns the student's id.
 pub fn new_student(name: Str) -> Text { adviser().post("/students", named(name)).text_at("id") }
 
+pub fn post_student(name: Str, school_id: Str) -> Reply {
+  adviser().post("/students", json.object().put("name", name).put("school_id", school_id).finish())
+}
+
+pub fn put_school_id(client: TestClient, student: Str, school_id: Str) -> Reply {
+  client.put("/students/{student}/school_id", json.object().put("school_id", school_id).finish())
+}
+
 pub fn version_of(page: Int) -> Int { adviser().get("/pages/{page}").int_at("version") }
 
 // This and `act` send the page's current version, unless they're given another.

@@ -12,6 +12,7 @@ pub proof fn new_state_is_sound() {
   claim State {}.has_full_history()
   claim State {}.has_true_latest_decisions()
   claim State {}.has_full_consent_history()
+  claim State {}.has_distinct_school_ids()
 }
 
 // Whoever is pictured on a page that has left its editors' hands consents to it.
@@ -126,6 +127,17 @@ spec fn remembers_decisions(before: State, after: State) -> Bool {
     every version: Int {
       if after.students.row(id) is not none and before.decision(id, version) is not none {
         after.decision(id, version) == before.decision(id, version)
+      }
+    }
+  }
+}
+
+// The students' unique index also refuses a change that would break this.
+spec fn State.has_distinct_school_ids(self) -> Bool {
+  every school_id: Text {
+    every id: Text {
+      every other: Text {
+        if @has_school_id(id, school_id) and @has_school_id(other, school_id) { id == other }
       }
     }
   }

@@ -55,6 +55,7 @@ const routes_with_values: List<Text> = [
   "GET /students/*",
   "DELETE /students/*",
   "PUT /students/*/name",
+  "PUT /students/*/school_id",
   "PUT /students/*/consent",
   "GET /students/*/consent/history",
   "GET /students/nobody/consent/history?from=*",

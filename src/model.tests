@@ -2,8 +2,8 @@
 import json { Json }
 import server/scenarios { Reply, TestClient, kill, start }
 import ./desk {
-  act, adviser, new_editor, new_student, put_consent, put_page, refusal, send_release, set_book,
-  start_spread, with_server,
+  act, adviser, new_editor, new_student, put_consent, put_page, put_school_id, refusal,
+  send_release, set_book, start_spread, with_server,
 }
 import ./plain_book {
   Book, Consent, Decision, Event, facing_pages, last_page, Member, Move, Refusals, Short, Stage,
@@ -21,6 +21,14 @@ type Offset = Int where -1 <= it <= 1
 type Pupil = ann | bo | cy | di
 type Cast = List<Pupil> where it.size <= 3
 type Role = editor | adviser
+
+table Badge | school_id: Str {
+  seven     | "7"
+  padded    | "007"
+  lower     | "a-1"
+  upper     | "A-1"
+  nine      | "9"
+}
 
 table Shape    | budget: Int | size: Int {
   three_of_two | 6           | 2
@@ -44,6 +52,7 @@ type Step =
   | consent(Pupil, Bool, Offset?)  // with a version that's this far from the pupil's own, or none
   | own_minimum(Pupil, Small?)
   | rename(Pupil, Pupil)  // to another's name, so that names tie
+  | give_badge(Pupil, Badge)
   | leave_or_join(Pupil)
   | set_minimum(Small)
   | reshape(Shape)
@@ -163,6 +172,11 @@ fn Run.take_step(edit self, step: Step) {
       reply = adviser().put("/students/{id}/name", json.object().put("name", other.name).finish())
       expect_outcome(reply, @book.change_member(id, member => { member.name = other.name }))
     }
+    :give_badge(pupil, badge) => {
+      id = @id(pupil)
+      reply = put_school_id(adviser(), id, badge.school_id)
+      expect_outcome(reply, @book.set_school_id(id, badge.school_id))
+    }
     :leave_or_join(pupil) => {
       id = @id(pupil)
       if @book.position(id) is none { return @join(pupil) }
@@ -195,11 +209,12 @@ data ShownPage is Json { number: Int, version: Int, stage: Stage, needs_recall: 
 data ShownSignature is Json { number: Int, status: Text, pages: List<ShownPage> }
 data ShownSpread is Json { number: Int, signatures: List<Int>, pages: List<ShownPage> }
 data ShownRecall is Json { page: Int, signature: Int, stage: Stage }
-data ShownTag is Json { id: Text, name: Text, consent: Consent }
+data ShownTag is Json { id: Text, name: Text, school_id: Text?, consent: Consent }
 
 data ShownStudent is Json {
   id: Text,
   name: Text,
+  school_id: Text?,
   consent: Consent,
   consent_version: Int,
   minimum: Int,
@@ -244,6 +259,7 @@ fn Run.compare(self) {
   expect @list<ShownStudent>("/students", "students") == @book.roster.map(member => ShownStudent {
     id: member.id,
     name: member.name,
+    school_id: member.school_id,
     consent: member.consent(),
     consent_version: member.decisions.size,
     minimum: member.own_minimum else @book.minimum,
@@ -278,6 +294,7 @@ fn Run.compare_details(self) {
       == tagged.map(member => ShownTag {
         id: member.id,
         name: member.name,
+        school_id: member.school_id,
         consent: member.consent(),
       })
   }
@@ -293,7 +310,8 @@ fn Run.compare_details(self) {
 }
 
 // Ann and Bo consent, and so does Di, who is on no page and is let off the minimum. Cy's consent
-// was never recorded. Every page is signed off, and each signature in `released` is at the printer.
+// was never recorded, and only Di has no school id. Every page is signed off, and each signature in
+// `released` is at the printer.
 fn opening(shape: Shape, released: [Signature]) -> List<Step> {
   var steps: List<Step> = [
     :reshape(shape),
@@ -302,6 +320,9 @@ fn opening(shape: Shape, released: [Signature]) -> List<Step> {
     :consent(:bo, true, none),
     :consent(:di, true, none),
     :own_minimum(:di, 0),
+    :give_badge(:ann, :seven),
+    :give_badge(:bo, :padded),
+    :give_badge(:cy, :lower),
   ]
 
   for spread in 0..=4 { steps.push(:start_spread(spread)) }

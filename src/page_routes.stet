@@ -28,7 +28,7 @@ pub fn page_summary(state: State, number: Int) -> PageSummary {
   PageSummary { number, version, stage, needs_recall }
 }
 
-data TagView is Json { id: Text, name: Text, consent: Consent }
+data TagView is Json { id: Text, name: Text, school_id: Text?, consent: Consent }
 
 data PageView is Json {
   number: Int,
@@ -54,7 +54,7 @@ fn page_view(state: State, number: Int) -> PageView {
     content: layout.content,
     students: layout.students.map(id => {
       student = state.students.get(id) else panic("a tagged student stays on the roster")
-      TagView { id, name: student.name, consent: student.consent }
+      TagView { id, name: student.name, school_id: student.school_id, consent: student.consent }
     }),
   }
 }

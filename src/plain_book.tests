@@ -49,14 +49,20 @@ fn Sheet.log(edit self, action: Str, stage: Stage, by: Str, take student: Text? 
 // One entry of a student's history of consent.
 pub data Decision is Json { version: Int, granted: Bool, by: Person }
 
-pub data Member { id: Text, name: Text, decisions: List<Decision> = [], own_minimum: Int? = none }
+pub data Member {
+  id: Text,
+  name: Text,
+  school_id: Text? = none,
+  decisions: List<Decision> = [],
+  own_minimum: Int? = none,
+}
 
 pub fn Member.consent(self) -> Consent {
   latest = @decisions.last() else return :pending
   if latest.granted { :granted } else { :withdrawn }
 }
 
-pub data Short is Json { id: Text, name: Text, appearances: Int, minimum: Int }
+pub data Short is Json { id: Text, name: Text, school_id: Text?, appearances: Int, minimum: Int }
 
 pub const last_page = 9
 pub const the_adviser = "rivera"
@@ -109,6 +115,7 @@ pub fn Book.short(self) -> List<Short> {
     .map(member => Short {
       id: member.id,
       name: member.name,
+      school_id: member.school_id,
       appearances: @pages_with(member.id).size,
       minimum: member.own_minimum else @minimum,
     })
@@ -226,6 +233,16 @@ pub fn Book.release(edit self, signature: Int) -> Refusals {
 pub fn Book.change_member(edit self, id: Str, change: fn(edit Member)) -> Refusals {
   at = @position(id) else return ["404 not_found"]
   change(edit @roster[at])
+  []
+}
+
+pub fn Book.set_school_id(edit self, id: Str, school_id: Text) -> Refusals {
+  at = @position(id) else return ["404 not_found"]
+  if @roster.any(member => member.id != id and member.school_id == school_id) {
+    return ["409 school_id_taken"]
+  }
+
+  @roster[at].school_id = school_id
   []
 }
 

@@ -111,6 +111,7 @@ pub State is saved_state.Stored {
       proved require if before.has_only_recalled_copies() { remembers_printed(before, after) }
       proved require if before.has_full_history() { after.has_full_history() }
       proved require if before.has_true_latest_decisions() { after.has_true_latest_decisions() }
+      proved require if before.has_distinct_school_ids() { after.has_distinct_school_ids() }
 
       proved require if before.has_true_latest_decisions() and before.has_full_consent_history() {
         after.has_full_consent_history() and remembers_decisions(before, after)

@@ -12,6 +12,11 @@ import ./coverage
 pub type Name = Text
   where not it.is_blank() and it.char_count() <= 200, "must be 1 to 200 characters"
 
+// The school office's own id for a student.
+pub type SchoolId = Text
+  where 1 <= it.size <= 32 and it.bytes.all(c => c.is_letter() or c.is_digit() or c == '-'),
+    "must be 1 to 32 ASCII letters, digits or hyphens"
+
 // The name is kept too, so that a record still makes sense once its editor has been removed.
 pub data Author is Json { id: Text, name: Text }
 
@@ -30,6 +35,15 @@ pub data Student {
 
   // How many decisions came before the recorded one. Older builds kept none of those.
   replaced_decisions: Size = 0,
+  school_id: SchoolId? = none,
+}
+
+pub data StudentIndexes { school_id: store.Index<Text> }
+
+pub StudentIndexes is store.Indexes<Text, Student> {
+  fn add_keys(edit self, _id: Text, student: Student) {
+    if student.school_id is some(school_id) { @school_id.add_unique(school_id) }
+  }
 }
 
 // A decision that changed a student's consent.
@@ -128,7 +142,7 @@ pub type State {
   pub binding: Binding = Binding {},
   pub minimum: Minimum = 0,
   pub editors: store.Table<Text, Editor, store.InMemory, EditorIndexes> = store.Table(),
-  pub students: store.Table<Text, Student> = store.Table(),
+  pub students: store.Table<Text, Student, store.InMemory, StudentIndexes> = store.Table(),
   pub spreads: store.Table<Int, Spread> = store.Table(),
   pub layouts: store.Table<Int, Layout, store.InMemory, LayoutIndexes> = store.Table(),  // by page
   pub statuses: store.Table<Int, Status> = store.Table(),                                // by page
@@ -175,6 +189,18 @@ pub fn State.consents(self, student: Str) -> Bool {
   claim result == (@students.row(student) is some(row) and row.consent == :granted)
 
   @students.get(student)?.consent == :granted
+}
+
+pub spec fn State.has_school_id(self, id: Str, school_id: Str) -> Bool {
+  @students.row(id) is some(student) and student.school_id is some(own) and own == school_id
+}
+
+// The id of the student who has this school id.
+pub fn State.holder_of(self, school_id: Str) -> Text? {
+  claim every id: Text { @has_school_id(id, school_id) == (result == id) }
+
+  (id, _) = try @students.find(it => it.school_id, school_id)
+  id
 }
 
 // The entry in a student's history of consent that has this version.

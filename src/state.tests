@@ -425,3 +425,11 @@ test "a history of consent is left alone between decisions, and goes with its st
 
   expect broken == decisions_rule
 }
+
+test "the store refuses a second student with a school id" {
+  var state = small_book()
+  state.students.put("cy", Student { name: "Cy", school_id: "7" })
+  expect state.students.has_conflict("bo", Student { name: "Bo", school_id: "7" })
+  expect not state.students.has_conflict("bo", Student { name: "Bo", school_id: "007" })
+  expect not state.students.has_conflict("bo", Student { name: "Bo" })
+}

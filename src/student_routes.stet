@@ -7,7 +7,9 @@ import ./access { Adviser }
 import ./consent
 import ./coverage { Shortfall }
 import ./page_routes { Cursor, entries_per_reply }
-import ./state { Author, Consent, Decision, database, Minimum, Name, Recorded, State, Student }
+import ./state {
+  Author, Consent, Decision, database, Minimum, Name, Recorded, SchoolId, State, Student,
+}
 import ./students
 
 pub fn add_routes(edit router: http.Router<Text>) {
@@ -16,6 +18,7 @@ pub fn add_routes(edit router: http.Router<Text>) {
   router.read("GET /students/:id/consent/history", show_consent_history)
   router.write("POST /students", add)
   router.write("PUT /students/:id/name", rename)
+  router.write("PUT /students/:id/school_id", set_school_id)
   router.write("PUT /students/:id/consent", set_consent)
   router.write("PUT /students/:id/minimum", set_minimum)
   router.write("DELETE /students/:id/minimum", clear_minimum)
@@ -27,6 +30,7 @@ pub fn add_routes(edit router: http.Router<Text>) {
 data StudentView is Json {
   id: Text,
   name: Text,
+  school_id: Text?,
   consent: Consent,
   consent_version: Int,
   consent_recorded: Recorded?,
@@ -43,6 +47,7 @@ fn summary(state: State, id: Str) -> StudentView {
   StudentView {
     id,
     name: student.name,
+    school_id: student.school_id,
     consent: student.consent,
     consent_version: student.consent_version(),
     consent_recorded: student.consent_recorded,
@@ -108,18 +113,29 @@ fn show_consent_history(
   database.read(request, state => consent_history(state, id, cursor.from))
 }
 
-data Named is Json { name: Name }
+data NewStudent is Json { name: Name, school_id: SchoolId? = none }
 
-fn add(adviser: Adviser, request: Request, named: Named) -> Response {
+fn add(adviser: Adviser, request: Request, new: NewStudent) -> Response {
   database.write(request, adviser, (state, tx) => {
-    id = students.add(edit state, edit tx, Student { name: named.name })
+    id = students.add(edit state, edit tx, Student { name: new.name, school_id: new.school_id })
     Created(student_view(state, id)).respond()
   })
 }
 
+data Named is Json { name: Name }
+
 fn rename(adviser: Adviser, request: Request, id: Str, named: Named) -> Response {
   database.write(request, adviser, (state, tx) => {
     students.rename(edit state, tx, id, named.name)
+    http.json_of(200, student_view(state, id))
+  })
+}
+
+data NewSchoolId is Json { school_id: SchoolId }
+
+fn set_school_id(adviser: Adviser, request: Request, id: Str, new: NewSchoolId) -> Response {
+  database.write(request, adviser, (state, tx) => {
+    students.set_school_id(edit state, tx, id, new.school_id)
     http.json_of(200, student_view(state, id))
   })
 }

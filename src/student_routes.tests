@@ -1,6 +1,9 @@
 import tasks
 import server/scenarios { anonymous, kill, start }
-import ./desk { adviser, new_student, open_desk, put_page, refusal, with_server, with_token }
+import ./desk {
+  adviser, new_student, open_desk, post_student, put_page, put_school_id, refusal, with_server,
+  with_token,
+}
 
 with scenarios
 
@@ -66,5 +69,55 @@ test "of tagging a student and removing them at the same time, only one succeeds
     is_tagged = editor.get("/pages/1").int_at("students.size") == 1
     expect replies.map(reply => reply.status()) == if is_tagged { [200, 409] } else { [409, 204] }
     expect editor.get("/students/{ann}").status() == if is_tagged { 200 } else { 404 }
+  })
+}
+
+test "a school id is 1 to 32 ASCII letters, digits or hyphens" {
+  with_server(() => {
+    ann = new_student("Ann")
+    for bad in ["", " 7", "1 1", "a_b", "é", "٧", "7\n", "a".repeat(33)] {
+      expect post_student("Bo", bad).status() == 400
+      expect put_school_id(adviser(), ann, bad).status() == 400
+    }
+
+    for body in [`{}`, `{"school_id":null}`, `{"school_id":7}`] {
+      expect adviser().put("/students/{ann}/school_id", body).status() == 400
+    }
+
+    expect not adviser().get("/students").body.contains("school_id")
+    for good in ["7", "007", "-", "ab-1", "AB-1", "a".repeat(32)] {
+      expect post_student("Bo", good).text_at("school_id") == good
+    }
+  })
+}
+
+test "a school id is one student's, until it's changed or they're removed" {
+  with_server(() => {
+    (editor, ann, bo) = (open_desk(), post_student("Ann", "7").text_at("id"), new_student("Bo"))
+    expect put_school_id(editor, bo, "8").status() == 403
+    expect put_school_id(adviser(), "nobody", "7").status() == 404
+    kill()
+    start([])
+    expect refusal(post_student("Cy", "7")) == "409 school_id_taken"
+    expect refusal(put_school_id(adviser(), bo, "7")) == "409 school_id_taken"
+    expect put_school_id(adviser(), ann, "7").status() == 200
+
+    expect put_school_id(adviser(), ann, "8").text_at("school_id") == "8"
+    expect put_school_id(adviser(), bo, "7").status() == 200
+    expect adviser().delete("/students/{ann}").status() == 204
+    expect post_student("Cy", "8").status() == 201
+  })
+}
+
+test "of two students who are given a school id at the same time, only one gets it" {
+  with_server(() => {
+    ann = new_student("Ann")
+    replies = simulate(only: [], () => tasks.map_index(2, i => {
+      if i == 0 { put_school_id(adviser(), ann, "7") } else { post_student("Bo", "7") }
+    }))
+
+    loser = if replies[0].status() == 200 { replies[1] } else { replies[0] }
+    expect refusal(loser) == "409 school_id_taken"
+    expect adviser().get("/students").body.count(`"school_id":"7"`) == 1
   })
 }
