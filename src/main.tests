@@ -52,6 +52,8 @@ test "whatever fails, a release happens whole or not at all, and is kept once it
 // Every route that takes a value in its path or its query, with a `*` for that value.
 const routes_with_values: List<Text> = [
   "DELETE /editors/*",
+  "GET /students?consent=*",
+  "GET /students?q=*&consent=maybe",
   "GET /students/*",
   "DELETE /students/*",
   "PUT /students/*/name",

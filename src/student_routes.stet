@@ -61,9 +61,19 @@ fn student_view(state: State, id: Str) -> StudentView {
   StudentView { ..summary(state, id), pages, recalled_pages }
 }
 
-fn list(_: SignedIn<Text>, request: Request) -> StudentList {
+data Search { q: Text = "", consent: Consent? = none }
+Search is http.Query { null_is_none = false }  // An empty `consent` is refused like any other word.
+
+fn Search.keeps(self, student: Student) -> Bool {
+  (@consent is none or @consent == student.consent)
+    and (student.name.lower_ascii().contains(@q.lower_ascii()) or student.school_id == @q)
+}
+
+fn list(_: SignedIn<Text>, request: Request, search: Search) -> StudentList {
   database.read(request, state => StudentList {
-    students: state.students.all().keys().map(id => summary(state, id)),
+    students: state.students.all().to_list().filter_map(((id, student)) => {
+      if search.keeps(student) { summary(state, id) } else { none }
+    }),
   })
 }
 

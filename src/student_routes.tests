@@ -1,8 +1,8 @@
 import tasks
 import server/scenarios { anonymous, kill, start }
 import ./desk {
-  adviser, new_student, open_desk, post_student, put_page, put_school_id, refusal, with_server,
-  with_token,
+  adviser, new_student, open_desk, post_student, put_consent, put_page, put_school_id, refusal,
+  with_server, with_token,
 }
 
 with scenarios
@@ -119,5 +119,31 @@ test "of two students who are given a school id at the same time, only one gets 
     loser = if replies[0].status() == 200 { replies[1] } else { replies[0] }
     expect refusal(loser) == "409 school_id_taken"
     expect adviser().get("/students").body.count(`"school_id":"7"`) == 1
+  })
+}
+
+// The names that a search finds, separated by commas.
+fn found(query: Str) -> Text {
+  reply = adviser().get("/students?{query}")
+  List.filled_by(reply.int_at("students.size"), i => reply.text_at("students.{i}.name")).join(",")
+}
+
+test "a search keeps a part of a name in any ASCII case, or a whole school id, in roster order" {
+  with_server(() => {
+    (zoe, emile) = (post_student("Zoe Lee", "ab-1"), post_student("Émile", "Lee"))
+    _ = new_student("Al 100%")
+    expect put_consent(adviser(), zoe.text_at("id"), true).status() == 200
+    expect put_consent(adviser(), emile.text_at("id"), false).status() == 200
+
+    expect found("q=") == "Zoe Lee,Émile,Al 100%"
+    expect found("q=Lee") == "Zoe Lee,Émile" and found("q=LEE") == "Zoe Lee"
+    expect found("q=ab-1") == "Zoe Lee" and found("q=AB-1") == "" and found("q=ab") == ""
+    expect found("q=%C3%89M") == "Émile" and found("q=%C3%A9m") == ""
+    expect found("q=E+l") == "Zoe Lee" and found("q=%25") == "Al 100%"
+    expect found("consent=pending") == "Al 100%" and found("consent=granted") == "Zoe Lee"
+    expect found("q=Lee&consent=withdrawn") == "Émile" and found("q=Lee&consent=pending") == ""
+    for bad in ["maybe", "", "Granted", "0"] {
+      expect refusal(adviser().get("/students?consent={bad}")) == "400 bad_request"
+    }
   })
 }
