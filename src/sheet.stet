@@ -1,0 +1,57 @@
+// Reading the school office's spreadsheet.
+import csv
+import error
+import unicode
+
+pub const max_bytes = 2_000_000
+const max_students = 5_000
+
+// One student's cells, which haven't been checked yet. `line` is where the row starts.
+pub data Row { line: Int, school_id: Text, name: Text, consent: Text }
+
+// Fails with 400 if this isn't a sheet at all.
+pub fn read(bytes: [u8]) -> List<Row> {
+  text = bytes.utf8() else fail error.bad_request("The sheet isn't in UTF-8.")
+  strict = csv.repair(text, ',', csv.Leniency { trim_around_quotes: true })
+  var reader = csv.reader(strict, ',')
+  if not next_filled_row(edit reader) { fail error.bad_request("The sheet has no header.") }
+  width = reader.row.size
+  school_id = column(reader.row, "school_id")
+    else fail error.bad_request("The sheet has no school_id column.")
+  name = column(reader.row, "name") else fail error.bad_request("The sheet has no name column.")
+  consent = column(reader.row, "consent")
+
+  var rows = List<Row>()
+  while next_filled_row(edit reader) {
+    if reader.row.size != width {
+      fail csv.ParseError { line: reader.line, kind: :wrong_cell_count }.error()
+    }
+
+    if rows.size == max_students { fail error.bad_request("The sheet has too many students.") }
+    rows.push(Row {
+      line: reader.line,
+      school_id: unicode.trim(reader.row[school_id]),
+      name: unicode.trim(reader.row[name]),
+      consent: if consent is some(at) { unicode.trim(reader.row[at]) } else { "" },
+    })
+  }
+
+  rows
+}
+
+// Returns false at the end of the sheet.
+fn next_filled_row(edit reader: csv.Reader) -> Bool {
+  loop {
+    has_row = reader.next() catch e { fail e.error() }
+    if not has_row { return false }
+    if reader.row.any(cell => not unicode.trim(cell).is_empty()) { return true }
+  }
+}
+
+fn column(header: [Text], name: Str) -> Int? {
+  if header.count(cell => unicode.trim(cell) == name) > 1 {
+    fail error.bad_request("The sheet repeats its school_id, name or consent column.")
+  }
+
+  header.find_where(cell => unicode.trim(cell) == name)
+}

@@ -1,0 +1,68 @@
+fn row(line: Int, school_id: Str, name: Str, consent: Str = "") -> Row {
+  Row { line, school_id, name, consent }
+}
+
+test "columns come in any order, and others are ignored even if they repeat" {
+  expect read("x,consent,name,x,,school_id,\n1,No,Ann,2,3,007,4") == [row(2, "007", "Ann", "No")]
+  expect read("name,school_id,Consent\nAnn,7,no\n") == [row(2, "7", "Ann")]
+  expect read("school_id,name").is_empty()
+}
+
+test "a byte order mark and spaces are dropped, inside quotes or around them" {
+  start = each("school_id", `"school_id"`, ` "school_id" `, " school_id\t")
+  cells = each(`7,"Ruiz, Bo"`, ` 7 , "Ruiz, Bo" `, `" 7"," Ruiz, Bo "`, "7\u{a0},\t\"Ruiz, Bo\"")
+  (mark, end) = (each("", "\u{feff}"), each("\n", "\r\n"))
+  expect read("{mark}{start}, name{end}{cells}{each("", end)}") == [row(2, "7", "Ruiz, Bo")]
+}
+
+test "a row's line counts empty rows, and line breaks inside quotes" {
+  lines = ["", ",", "school_id,name", `1,"Ann ""A""`, `Lee"`, "", ` ,"",,`, " ", "2,", ",Cy"]
+  end = each("\n", "\r\n")
+  expect read(lines.join(end))
+    == [row(4, "1", "Ann \"A\"{end}Lee"), row(9, "2", ""), row(10, "", "Cy")]
+}
+
+test "a row isn't empty if it has something in a column that's ignored" {
+  expect read("grade,school_id,name\n11,,") == [row(2, "", "")]
+}
+
+test "what isn't a sheet is refused" {
+  text = each(
+    "",
+    ",\n",
+    "school_id,consent\n7,no",
+    "name\nAnn",
+    "School_ID,name\n7,Ann",
+    "school_id;name\n7;Ann",
+    "school_id,name, name\n7,Ann,Ann",
+    "school_id,name,school_id",
+    "school_id,name,consent,consent\n7,Ann,yes,no",
+    "school_id,name\n7",
+    "school_id,name\n7,Ann,",
+    "school_id,name\n7,Ruiz, Bo",
+    "school_id,name\n7,\"Ann\n8,Bo",
+    "school_id,name\n7,\"Ann\"e",
+    "school_id,name\n7,A\"nn",
+    "school_id,name\r7,Ann\r",
+  )
+  expect read(text) fails error.Error { status: 400, .. }
+  expect read(concat(["school_id,name\n7,Zo", [0xe9]])) fails error.Error { status: 400, .. }
+}
+
+test "a sheet has at most 5,000 students, however many empty rows it has" {
+  full = "school_id,name\n" + "7,Ann\n,\n".repeat(5_000)
+  expect read(full).size == 5_000
+  expect read(full + "8,Bo") fails error.Error { status: 400, .. }
+}
+
+test "what a spreadsheet writes reads back" (cells: List<(Text, Text, Text)>) {
+  var out = csv.Writer.for_programs(',')
+  out.write_row(["name", "school_id", "consent", "grade"])
+  for (name, school_id, consent) in cells { out.write_row([name, school_id, consent, "11"]) }
+  rows = read(out.take_text())
+  expect rows.size == cells.size
+  for i, (name, school_id, consent) in cells {
+    expect rows[i]
+      == row(rows[i].line, unicode.trim(school_id), unicode.trim(name), unicode.trim(consent))
+  }
+}
