@@ -253,8 +253,12 @@ fn is_reopened_by_withdrawal(before: State, after: State, page: Int) -> Bool {
   id = entry.student else return false
   after.stage(page) == :draft
     and after.layouts.read(page, layout => layout.students.has(id)) == true
-    and before.students.get(id)?.consent != :withdrawn
-    and after.students.get(id)?.consent == :withdrawn
+    and is_newly_withdrawn(before, after, id)
+}
+
+fn is_newly_withdrawn(before: State, after: State, id: Str) -> Bool {
+  before.students.read(id, student => student.consent) != :withdrawn
+    and after.students.read(id, student => student.consent) == :withdrawn
 }
 
 table leads_to(action: Action) -> Stage {
@@ -265,13 +269,18 @@ table leads_to(action: Action) -> Stage {
   :released                                    => :released
 }
 
-// Each new entry is the one for its page's next version.
+// New entries take their page's next versions, with no gap. A page gets more than one only from a
+// sheet that withdraws several students, and each of those leaves it as the first did.
 fn has_true_entries(before: State, after: State, tx: Tx) -> Bool {
   after.history.all_changes(before.history, ((page, version), _, later) => {
     entry = later else return false
-    status = after.status(page)
-    version == status.version
-      and version - 1 == before.version(page)
+    (last_seen, status) = (before.version(page), after.status(page))
+    last_seen < version <= status.version
+      and (version - 1 == last_seen or after.history.has((page, version - 1)))
+      and (status.version - 1 == last_seen
+        or (entry.action == :consent_withdrawn
+          and entry.student is some(id)
+          and is_newly_withdrawn(before, after, id)))
       and entry.stage == status.stage
       and entry.needs_recall == status.needs_recall
       and leads_to(entry.action) == status.stage

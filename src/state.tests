@@ -314,6 +314,42 @@ test "a history entry is true" {
   expect broken == records_rule
 }
 
+// Withdraws Ann and then Bo, who are both on page 4, and gives it entries 2 and 3.
+fn State.withdraw_both(edit self) {
+  @withdraw_ann()
+  recorded = Recorded { by: eli, at: Moment.epoch() }
+  @students.put("bo", Student { name: "bo", consent: :withdrawn, consent_recorded: recorded })
+  for (page, id) in [(4, "ann"), (2, "bo"), (4, "bo")] {
+    @move(page, :draft, student: id)
+    expect @history.update((page, @version(page)), entry => { entry.action = :consent_withdrawn })
+  }
+}
+
+type Padding = skipped_version | other_action | bystander | nobody | other_flag
+
+test "a page gets several entries at once only from withdrawals, and with no gap" {
+  var before = small_book()
+  before.students.put("cy", Student { name: "Cy" })
+  before.layouts.put(4, showing(["ann", "bo", "cy"]))
+  before.move(4, :draft)
+  expect broken_rule(before, adviser_role, state => state.withdraw_both()) is none
+  broken = broken_rule(before, adviser_role, state => {
+    state.withdraw_both()
+    var entry = state.history.get((4, 2)) else panic("the withdrawal made an entry")
+    match each(Padding.all) {
+      :skipped_version => return state.history.remove((4, 2))
+      :other_action => entry.action = :reopened
+      :bystander => entry.student = "cy"
+      :nobody => entry.student = none
+      :other_flag => entry.needs_recall = true
+    }
+
+    state.history.put((4, 2), entry)
+  })
+
+  expect broken == records_rule
+}
+
 test "a signoff's entry has just what was signed off, and no other entry has a page's content" {
   stage = each(Stage.signed_off, :draft)
   approved: Layout? = each(none, showing(["ann"]), showing([]), showing(["ann", "bo"]), Layout {
