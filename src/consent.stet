@@ -84,6 +84,14 @@ pub fn withdraw(edit state: State, tx: Tx, id: Str) {
   }
 }
 
+pub fn log_decision(edit tx: Tx, id: Str, granted: Bool) {
+  if granted {
+    tx.log_after_commit("granted consent for student {id}")
+  } else {
+    tx.log_after_commit("withdrew consent for student {id}")
+  }
+}
+
 fn record(edit state: State, tx: Tx, id: Str, consent: Consent) {
   var student = state.students.get(id) else panic("the caller has just found the student")
   if student.latest_decision() is some(replaced) {

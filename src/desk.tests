@@ -106,6 +106,16 @@ pub fn consenting_student(name: Str) -> Text {
   put_consent(adviser(), new_student(name), true).text_at("id")
 }
 
+// In `sheet`, " | " stands for the end of a line.
+pub fn send_sheet(client: TestClient, sheet: Str, query: Str = "") -> Reply {
+  client.with_header("content-type", "text/csv")
+    .call_with_bytes("POST", "/roster{query}", sheet.replace(" | ", "\n"))
+}
+
+pub fn try_sheet(client: TestClient, sheet: Str) -> Reply {
+  send_sheet(client, sheet, "?dry_run=true")
+}
+
 pub fn send_release(client: TestClient, signature: Int) -> Reply {
   client.post("/signatures/{signature}/release", "")
 }

@@ -4,7 +4,7 @@ import server/scenarios { anonymous, checkpoint, count_writes_containing, kill, 
 import server/two_worlds
 import ./desk {
   act, send_release, adviser, approve, consenting_student, refusal, new_editor, open_desk, put_page,
-  stage_of, with_server, with_token,
+  stage_of, try_sheet, with_server, with_token,
 }
 
 with scenarios
@@ -95,6 +95,7 @@ test "no reply to an editor or a stranger depends on another editor's token" {
     for (outsider, status) in [(editor, 403), (anonymous(), 401)] {
       expect act(outsider, 1, "reopen").status() == status
       expect send_release(outsider, 1).status() == status
+      expect try_sheet(outsider, "school_id,name | 7,Ann").status() == status
     }
   })
 }

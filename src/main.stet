@@ -12,6 +12,7 @@ import ./access
 import ./book_routes
 import ./editor_routes
 import ./page_routes
+import ./roster_routes
 import ./signature_routes
 import ./state { database }
 import ./student_routes
@@ -20,6 +21,7 @@ fn add_routes(edit router: http.Router<Text>) {
   book_routes.add_routes(edit router)
   editor_routes.add_routes(edit router)
   page_routes.add_routes(edit router)
+  roster_routes.add_routes(edit router)
   signature_routes.add_routes(edit router)
   student_routes.add_routes(edit router)
   router.health("/healthz", () => true)

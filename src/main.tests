@@ -6,7 +6,7 @@ import server/request_search
 import server/scenarios { anonymous, checkpoint }
 import ./desk {
   act, adviser, approve, consenting_student, new_editor, open_desk, put_consent, put_page,
-  send_release, stages, with_server, with_token,
+  send_release, send_sheet, stages, try_sheet, with_server, with_token,
 }
 
 with scenarios
@@ -63,6 +63,7 @@ const routes_with_values: List<Text> = [
   "GET /students/nobody/consent/history?from=*",
   "PUT /students/*/minimum",
   "DELETE /students/*/minimum",
+  "POST /roster?dry_run=*",
   "GET /spreads/*",
   "PUT /spreads/*",
   "DELETE /spreads/*",
@@ -137,6 +138,11 @@ fn set_up_staff(name: Str) -> Customer {
     expect put_consent(adviser(), student, granted, version: 2).status() == 200
   }
 
+  for answer in ["yes", "no"] {
+    sheet = "school_id,name,consent | {student},Flo,{answer}"
+    expect try_sheet(adviser(), sheet).body == send_sheet(adviser(), sheet).body
+  }
+
   for page in 5..=8 { approve(editor, page, [student]) }
   expect act(adviser(), 8, "reopen").status() == 200 and act(editor, 8, "clear").status() == 200
   approve(editor, 8, [])
@@ -148,6 +154,7 @@ fn set_up_staff(name: Str) -> Customer {
       (editor, "/editors/*"),
       (editor, "PUT /book"),
       (editor, "POST PUT DELETE /students/*"),
+      (editor, "POST /roster"),
       (editor, "POST /pages/:number/signoff"),
       (editor, "POST /pages/:number/reopen"),
       (editor, "POST /signatures/*"),

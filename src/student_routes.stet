@@ -165,12 +165,11 @@ fn set_consent(adviser: Adviser, request: Request, id: Str, decision: NewDecisio
   database.write(request, adviser, (state, tx) => {
     if decision.granted {
       consent.grant(edit state, tx, id, seen)
-      tx.log_after_commit("granted consent for student {id}")
     } else {
       consent.withdraw(edit state, tx, id)
-      tx.log_after_commit("withdrew consent for student {id}")
     }
 
+    consent.log_decision(edit tx, id, decision.granted)
     http.json_of(200, student_view(state, id))
   })
 }

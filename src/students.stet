@@ -21,6 +21,12 @@ fn school_id_taken() -> error.Error {
   error.conflict("Another student has that school id.", code: "school_id_taken")
 }
 
+pub fn check_room(state: State, newcomers: Size) {
+  if state.students.size() + newcomers > max_students {
+    fail error.conflict("The roster is full.", code: "roster_full")
+  }
+}
+
 // Returns the new student's id.
 pub fn add(edit state: State, edit tx: Tx, take student: Student) -> Text {
   claim succeeds
@@ -38,10 +44,7 @@ pub fn add(edit state: State, edit tx: Tx, take student: Student) -> Text {
     fail school_id_taken()
   }
 
-  if state.students.size() >= max_students {
-    fail error.conflict("The roster is full.", code: "roster_full")
-  }
-
+  check_room(state, 1)
   id = tx.new_id()
   state.students.insert(id, student)
   id

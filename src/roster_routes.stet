@@ -1,0 +1,43 @@
+// The route that loads the school office's sheet.
+import json { Json }
+import server/http { Request, Response }
+import server/verbs { Verbs }
+import ./access { Adviser }
+import ./roster { BadSheet, Problem }
+import ./sheet
+import ./state { database }
+
+pub fn add_routes(edit router: http.Router<Text>) {
+  router.with(
+    http.Options { max_body: sheet.max_bytes },
+    group => group.write("POST /roster", load),
+  )
+}
+
+data Mode is http.Query { dry_run: Bool = false }
+
+// This begins with the same two fields as every other refusal.
+data Refusal is Json {
+  error: Text = "bad_sheet",
+  message: Text = "Some rows can't be loaded, so none were.",
+  problems: List<Problem>,
+}
+
+fn refuse(bad: BadSheet) -> Response {
+  http.json(400, json.encode(Refusal { problems: bad.problems }))
+}
+
+fn load(adviser: Adviser, request: Request, mode: Mode, body: http.Body) -> Response {
+  rows = request.compute(() => sheet.read(body.bytes))
+  if mode.dry_run {
+    return database.read(request, state => {
+      report = roster.dry_run(state, rows) catch BadSheet(bad) { return refuse(bad) }
+      http.json_of(200, report)
+    })
+  }
+
+  database.write(request, adviser, (state, tx) => {
+    report = roster.load(edit state, edit tx, rows) catch BadSheet(bad) { return refuse(bad) }
+    http.json_of(200, report)
+  })
+}

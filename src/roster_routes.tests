@@ -1,0 +1,120 @@
+import server/scenarios { checkpoint, stored_rows }
+import ./desk {
+  adviser, new_student, open_desk, post_student, put_consent, put_page, refusal, send_sheet,
+  try_sheet, with_server,
+}
+
+with scenarios
+
+test "a load logs each decision as its own request would, and a dry run logs none" {
+  with_server(() => {
+    ids = ["1", "2", "3", "4", "5"].map(school_id => post_student("Ann", school_id).text_at("id"))
+    for at in [2, 3] {
+      expect put_consent(adviser(), ids[at], false).status() == 200
+    }
+
+    sheet = "school_id,name,consent | 2,Bo,no | 1,Al,yes | 3,Cy,yes | 4,Di,no | 5,Ed,"
+    since = checkpoint()
+    expect try_sheet(adviser(), sheet).status() == 200 and not since.was_logged("consent for")
+    expect send_sheet(adviser(), sheet).status() == 200
+
+    decisions = since.log_lines().filter(line => line.contains("consent for"))
+    expect decisions.size == 3 and decisions[0].ends_with("withdrew consent for student {ids[1]}")
+    expect decisions[1].ends_with("granted consent for student {ids[0]}")
+    expect decisions[2].ends_with("withdrew consent for student {ids[3]}")
+  })
+}
+
+test "a no reopens the drafts of a student who never consented, and a held row still renames" {
+  with_server(() => {
+    (editor, ann) = (open_desk(), post_student("Ann", "7").text_at("id"))
+    for page in [8, 2] { expect put_page(editor, page, [ann]).status() == 200 }
+    reply = send_sheet(adviser(), "school_id,name,consent | 7,Ann,nO")
+    expect reply.json_at("reopened") == "[2,8]" and reply.json_at("recalled") == "[]"
+    expect editor.get("/pages/8/history").text_at("entries.0.action") == "consent_withdrawn"
+
+    again = send_sheet(adviser(), "school_id,name,consent | 7,Anne,yes")
+    expect again.json_at("held") == `["7"]` and again.json_at("renamed") == `["7"]`
+    student = editor.get("/students/{ann}")
+    expect student.text_at("name") == "Anne" and student.text_at("consent") == "withdrawn"
+  })
+}
+
+test "a bad row gets the first code that fits, and a bad row's school id still counts as seen" {
+  with_server(() => {
+    _ = new_student("Di")
+    _ = post_student("Flo", "5")
+    rows = [
+      ",,maybe",
+      ",Di,",
+      "1,,maybe",
+      "1,Di,y",
+      "1,Di,",
+      "2,Di,",
+      "3,di,",
+      "4,Flo,",
+      "5,Di,",
+      "6,{"é".repeat(200)},",
+      "7,{"a".repeat(201)},",
+      "8,\u{200b},",
+    ]
+    sheet = "school_id,name,consent | {rows.join(" | ")}"
+    reply = send_sheet(adviser(), sheet, each("", "?dry_run=true"))
+    expect refusal(reply) == "400 bad_sheet"
+    problems = List.filled_by(reply.int_at("problems.size"), i => {
+      "{reply.int_at("problems.{i}.line")} {reply.text_at("problems.{i}.code")}"
+    })
+
+    expect problems == [
+      "2 bad_school_id",
+      "3 bad_school_id",
+      "4 bad_name",
+      "5 bad_consent",
+      "6 repeated",
+      "7 possible_duplicate",
+      "12 bad_name",
+      "13 bad_name",
+    ]
+    expect stored_rows("students").size == 2
+  })
+}
+
+test "refusals come in order: an editor, a large body, an unreadable sheet and then a bad row" {
+  set_time_limit(120s)
+  with_server(() => {
+    (editor, query) = (open_desk(), each("", "?dry_run=true"))
+    start = "school_id,name,notes\n7,Ann,"
+    largest = start + "a".repeat(2_000_000 - start.size)
+    expect send_sheet(editor, largest + "\"", query).status() == 403
+    expect send_sheet(adviser(), largest + "\"", query).status() == 413
+    for last in ["8", "8,\"Bo", "8,B\"o"] {
+      expect refusal(send_sheet(adviser(), "school_id,name | 1 1,Ann | {last}", query))
+        == "400 bad_request"
+    }
+
+    expect stored_rows("students").is_empty()
+    expect send_sheet(adviser(), largest, query).json_at("added") == `["7"]`
+  })
+}
+
+test "a dry run that's asked for unclearly doesn't become a load" {
+  with_server(() => {
+    sheet = "school_id,name | 7,Ann"
+    for query in ["?dry_run", "?dry_run=", "?dry_run=maybe", "?dry_run=true&dry_run=false"] {
+      expect refusal(send_sheet(adviser(), sheet, query)) == "400 bad_request"
+    }
+
+    expect stored_rows("students").is_empty()
+    expect send_sheet(adviser(), sheet, "?dry_run=false").status() == 200
+    expect stored_rows("students").size == 1
+  })
+}
+
+test "a dry run doesn't use up an idempotency key, and a retry of a load gets its first answer" {
+  with_server(() => {
+    (client, sheet) = (adviser().with_header("idempotency-key", "k"), "school_id,name | 7,Ann")
+    planned = try_sheet(client, sheet)
+    for _ in 0..2 { expect send_sheet(client, sheet).body == planned.body }
+    expect planned.json_at("added") == `["7"]` and stored_rows("students").size == 1
+  })
+}
