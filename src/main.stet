@@ -40,9 +40,12 @@ pub fn main() {
     staff_role: access.adviser_role,
   }
 
+  // A load of a sheet is one change, however many pages it reopens.
+  store_options = saved_state.Options { max_change_bytes: system.no_limit }
+
   // Check the settings first, since opening the data may upgrade it, and that can't be undone.
   http_config.validate(host)
-  with saved_state.Store = database.open() {
+  with saved_state.Store = database.open(store_options) {
     cores.each(config.core_count(port), _ => {
       http.serve(
         host,

@@ -1,5 +1,6 @@
 // The route that loads the school office's sheet.
 import json { Json }
+import system
 import server/http { Request, Response }
 import server/verbs { Verbs }
 import ./access { Adviser }
@@ -8,10 +9,17 @@ import ./sheet
 import ./state { database }
 
 pub fn add_routes(edit router: http.Router<Text>) {
-  router.with(
-    http.Options { max_body: sheet.max_bytes },
-    group => group.write("POST /roster", load),
-  )
+  // The largest load withdraws everyone from a full book, which adds a million entries to pages'
+  // histories in one change. Other writes wait for it, and the store gives it up if one has
+  // waited for 10 s.
+  limits = http.Options {
+    max_body: sheet.max_bytes,
+    cpu: 60s,
+    time_limit: 2m,
+    memory: system.no_limit,
+  }
+
+  router.with(limits, group => group.write("POST /roster", load))
 }
 
 data Mode is http.Query { dry_run: Bool = false }

@@ -2,11 +2,10 @@
 // pages that each have the longest content and 1,000 tags. One student is on every page.
 import exec
 import json { Json }
-import settings
 import tasks
 import web
+import ./built_server { adviser, send, start }
 
-const token: Literal = "a-long-token-for-rivera"
 const student_count = 5_000
 const page_count = 1_000
 const signature_size = 50
@@ -20,26 +19,6 @@ data Entry is Json { version: Int, content: Text = "", students: List<Text> = []
 data History is Json { entries: List<Entry> }
 data Recall is Json { page: Int }
 data Recalls is Json { recalls: List<Recall> }
-
-// Starts the server, and waits until it says that it's ready.
-fn start() -> exec.Child {
-  program = settings.program("PROGRAM") else panic("PROGRAM isn't set")
-  options = exec.Start {
-    output: :pipe,
-    error: :inherit,
-    settings: [exec.EnvVar { name: "ADVISER_TOKENS", value: "rivera:{token}" }],
-    overrides: exec.any_environment(),
-  }
-
-  :started(server) = exec.start(program, options) else panic("the server didn't start")
-  if Exec.stream(server, :output)?.next() is none { panic("the server didn't start") }
-  server
-}
-
-// This fails unless the status is a 2xx.
-fn send(api: web.Client, method: Str, path: Url, body: Str) -> web.Response {
-  api.request(path, web.Request { method, body: :bytes("application/json", body) })
-}
 
 fn put_book(api: web.Client, minimum: Int) {
   book = json.object().put("page_budget", page_count).put("signature_size", signature_size)
@@ -68,8 +47,7 @@ fn approve(api: web.Client, page: Int, version: Int, ids: [Text]) {
 }
 
 fn main() {
-  url = settings.url("URL") else panic("URL isn't set")
-  api = web.Client { site: web.site(url), auth: web.bearer_from_secret(token, url) }
+  api = adviser()
   var server = start()
   put_book(api, minimum: 1)
   _ = tasks.map_index(clients, _ => for _ in 0..student_count / clients { _ = add_student(api) })
