@@ -64,6 +64,22 @@ pub fn Member.consent(self) -> Consent {
 
 pub data Short is Json { id: Text, name: Text, school_id: Text?, appearances: Int, minimum: Int }
 
+pub data Problem is Json { line: Int, code: Text }
+
+// The answer to a load of the office's sheet.
+pub data Report {
+  added: List<Text> = [],
+  renamed: List<Text> = [],
+  granted: List<Text> = [],
+  withdrawn: List<Text> = [],
+  held: List<Text> = [],
+  reopened: List<Int> = [],
+  recalled: List<Int> = [],
+  not_listed: List<Text> = [],
+}
+
+pub Report is Json
+
 pub const last_page = 9
 pub const the_adviser = "rivera"
 
