@@ -6,7 +6,7 @@ import server/request_search
 import server/scenarios { anonymous, checkpoint }
 import ./desk {
   act, adviser, approve, consenting_student, new_editor, open_desk, put_consent, put_page,
-  send_release, send_sheet, stages, try_sheet, with_server, with_token,
+  send_release, send_sheet, stages, try_sheet, version_of, with_server, with_token,
 }
 
 with scenarios
@@ -45,6 +45,34 @@ test "whatever fails, a release happens whole or not at all, and is kept once it
       expect stages() == "released released released released signed_off empty empty empty"
     } else {
       expect stages() == "signed_off signed_off signed_off signed_off signed_off empty empty empty"
+    }
+  })
+}
+
+test "whatever fails, a load happens whole or not at all, and is kept once it's confirmed" {
+  with_server(() => {
+    editor = open_desk()
+    expect send_sheet(adviser(), "school_id,name,consent | 1,Ann,yes | 2,Bo,yes").status() == 200
+    ids = [0, 1].map(i => editor.get("/students").text_at("students.{i}.id"))
+    for page in 1..=5 {
+      approve(editor, page, if page >= 4 { ids } else { [] })
+    }
+
+    expect send_release(adviser(), 1).status() == 200
+    before = editor.get("/students").body
+    sheet = "school_id,name,consent | 1,Anne,no | 3,Cy,yes | 2,Bo,no"
+    reply = simulate(() => send_sheet(adviser(), sheet))
+
+    roster = editor.get("/students")
+    if reply.end is :status(200) or roster.body != before {
+      expect [0, 1, 2].map(
+        i => ["name", "consent"].map(field => roster.text_at("students.{i}.{field}"))
+      ) == [["Anne", "withdrawn"], ["Bo", "withdrawn"], ["Cy", "granted"]]
+      expect stages() == "released released released draft draft empty empty empty"
+      expect version_of(4) == 6 and version_of(5) == 5
+    } else {
+      expect stages() == "released released released released signed_off empty empty empty"
+      expect version_of(4) == 4 and version_of(5) == 3
     }
   })
 }

@@ -3,11 +3,11 @@ import json { Json }
 import server/scenarios { Reply, TestClient, kill, start }
 import ./desk {
   act, adviser, new_editor, new_student, put_consent, put_page, put_school_id, refusal,
-  send_release, set_book, start_spread, with_server,
+  send_release, send_sheet, set_book, start_spread, try_sheet, with_server,
 }
 import ./plain_book {
-  Book, Consent, Decision, Event, facing_pages, last_page, Member, Move, Refusals, Short, Stage,
-  the_adviser,
+  Book, Consent, Decision, Event, facing_pages, last_page, Line, Member, Move, Refusals, Report,
+  Short, Stage, the_adviser,
 }
 
 with scenarios
@@ -20,6 +20,7 @@ type Small = Int where 0 <= it <= 2
 type Offset = Int where -1 <= it <= 1
 type Pupil = ann | bo | cy | di
 type Cast = List<Pupil> where it.size <= 3
+type Rows = List<(Badge, Pupil, Bool?)> where it.size <= 4
 type Role = editor | adviser
 
 table Badge | school_id: Str {
@@ -53,6 +54,7 @@ type Step =
   | own_minimum(Pupil, Small?)
   | rename(Pupil, Pupil)  // to another's name, so that names tie
   | give_badge(Pupil, Badge)
+  | load(Rows)
   | leave_or_join(Pupil)
   | set_minimum(Small)
   | reshape(Shape)
@@ -125,6 +127,46 @@ fn Run.join(edit self, pupil: Pupil) {
   @book.roster.push(Member { id, name: pupil.name })
 }
 
+// Each sheet is tried, loaded, and then loaded again, which the model isn't told of.
+fn Run.load(edit self, rows: [(Badge, Pupil, Bool?)]) {
+  lines = rows.map(((badge, pupil, consent)) => Line {
+    school_id: badge.school_id,
+    name: pupil.name,
+    consent,
+  })
+
+  var sheet = "school_id,name,consent"
+  for line in lines {
+    consent = match line.consent {
+      some(true) => "yes"
+      some(false) => "no"
+      none => ""
+    }
+
+    sheet.add(" | {line.school_id},{line.name},{consent}")
+  }
+
+  planned = try_sheet(adviser(), sheet)
+  @compare()
+  reply = send_sheet(adviser(), sheet)
+  expect reply.status() == planned.status() and reply.body == planned.body
+  problems = @book.problems(lines)
+  if not problems.is_empty() {
+    expect refusal(reply) == "400 bad_sheet" and reply.json_at("problems") == json.encode(problems)
+    return
+  }
+
+  roster = @list<ShownStudent>("/students", "students")
+  report = @book.load(lines, school_id => {
+    roster.first_where(student => student.school_id == school_id)?.id
+      else panic("they weren't added")
+  })
+
+  expect reply.body == json.encode(report)
+  expect send_sheet(adviser(), sheet).body
+    == json.encode(Report { held: report.held, not_listed: report.not_listed })
+}
+
 fn Run.take_step(edit self, step: Step) {
   match step {
     :lay_out(role, page, cast) => @lay_out(role, page, @version(page), cast)
@@ -177,6 +219,7 @@ fn Run.take_step(edit self, step: Step) {
       reply = put_school_id(adviser(), id, badge.school_id)
       expect_outcome(reply, @book.set_school_id(id, badge.school_id))
     }
+    :load(rows) => @load(rows)
     :leave_or_join(pupil) => {
       id = @id(pupil)
       if @book.position(id) is none { return @join(pupil) }
@@ -391,4 +434,26 @@ test "the server agrees with a plain model, through a recall, a smaller budget a
     :lay_out(:editor, 3, [:cy]),
     :restore(3),
   ])
+}
+
+test "the server agrees with a plain model, when a sheet decides for students who share pages" {
+  answers: List<Bool?> = [true, false, none]
+  check_steps(
+    :two_of_two,
+    [1],
+    [
+      :rework(1, [:ann, :bo]),
+      :lay_out(:editor, 3, [:bo, :ann]),
+      :approve_all,
+      :release(2),
+      :lay_out(:editor, 1, [:cy, :ann, :bo]),
+      :load([
+        (:padded, :bo, each(answers)),
+        (:nine, :ann, false),
+        (:lower, :di, each(answers)),
+        (:seven, :ann, each(answers)),
+      ]),
+      :load([(:seven, :ann, true), (:padded, :bo, false), (:upper, :cy, true), (:nine, :bo, true)]),
+    ],
+  )
 }

@@ -286,3 +286,65 @@ pub fn Book.remove_member(edit self, id: Str) -> Refusals {
   @roster.remove(at)
   []
 }
+
+// One row of the office's sheet, whose cells are all well formed. An empty `consent` is none.
+pub data Line { school_id: Text, name: Text, consent: Bool? }
+
+fn Book.find_school_id(self, school_id: Text) -> Int? {
+  @roster.find_where(member => member.school_id == school_id)
+}
+
+// The header is line 1.
+pub fn Book.problems(self, lines: [Line]) -> List<Problem> {
+  var problems = List<Problem>()
+  for i, line in lines {
+    has_namesake = @roster.any(member => member.school_id is none and member.name == line.name)
+    if lines[..i].any(earlier => earlier.school_id == line.school_id) {
+      problems.push(Problem { line: i + 2, code: "repeated" })
+    } else if has_namesake and @find_school_id(line.school_id) is none {
+      problems.push(Problem { line: i + 2, code: "possible_duplicate" })
+    }
+  }
+
+  problems
+}
+
+// Sends each row as requests of its own, and reports what they turned out to do. `new_id` gives the
+// id that the server chose for a school id.
+pub fn Book.load(edit self, lines: [Line], new_id: fn(Str) -> Text) -> Report {
+  var report = Report {}
+  sheets_before = copy @sheets
+  for line in lines {
+    if @find_school_id(line.school_id) is none {
+      @roster.push(Member {
+        id: new_id(line.school_id),
+        name: line.name,
+        school_id: line.school_id,
+      })
+
+      report.added.push(line.school_id)
+    }
+
+    at = @find_school_id(line.school_id) else panic("they've been added")
+    earlier = copy @roster[at]
+    @roster[at].name = line.name
+    if earlier.name != line.name { report.renamed.push(line.school_id) }
+    granted = line.consent else continue
+    if not @set_consent(earlier.id, granted, seen: none).is_empty() {
+      report.held.push(line.school_id)
+    } else if @roster[at].consent() != earlier.consent() {
+      if granted {
+        report.granted.push(line.school_id)
+      } else {
+        report.withdrawn.push(line.school_id)
+      }
+    }
+  }
+
+  report.reopened = numbers(1, last_page).filter(page => @sheets[page] != sheets_before[page])
+  report.recalled = report.reopened.filter(page => sheets_before[page].stage() == :released)
+  report.not_listed = @roster
+    .filter(member => lines.all(line => member.school_id != line.school_id))
+    .map(member => member.id)
+  report
+}

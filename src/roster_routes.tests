@@ -1,7 +1,8 @@
+import tasks
 import server/scenarios { checkpoint, stored_rows }
 import ./desk {
-  adviser, new_student, open_desk, post_student, put_consent, put_page, refusal, send_sheet,
-  try_sheet, with_server,
+  adviser, new_student, open_desk, other_adviser, post_student, put_consent, put_page, refusal,
+  send_sheet, try_sheet, with_server,
 }
 
 with scenarios
@@ -116,5 +117,24 @@ test "a dry run doesn't use up an idempotency key, and a retry of a load gets it
     planned = try_sheet(client, sheet)
     for _ in 0..2 { expect send_sheet(client, sheet).body == planned.body }
     expect planned.json_at("added") == `["7"]` and stored_rows("students").size == 1
+  })
+}
+
+test "of two loads and a withdrawal at once, one load adds a student, and the withdrawal stands" {
+  with_server(() => {
+    ann = post_student("Ann", "7").text_at("id")
+    sheet = "school_id,name,consent | 7,Ann,yes | 8,Bo,yes"
+    replies = simulate(only: [], () => tasks.map_index(3, i => match i {
+      0 => send_sheet(adviser(), sheet)
+      1 => send_sheet(other_adviser(), sheet)
+      else => put_consent(adviser(), ann, false)
+    }))
+
+    expect replies.all(reply => reply.status() == 200) and stored_rows("students").size == 2
+    expect replies[..2].map(reply => reply.json_at("added")).sorted() == [`["8"]`, "[]"]
+    student = adviser().get("/students/{ann}")
+    grants = replies[..2].count(reply => reply.json_at("granted").contains(`"7"`))
+    expect student.text_at("consent") == "withdrawn"
+      and student.int_at("consent_version") == 1 + grants
   })
 }
