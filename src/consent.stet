@@ -13,6 +13,51 @@ spec fn changes_only_consent(before: State, after: State, id: Str) -> Bool {
     and after.students.row(id)?.own_minimum == before.students.row(id)?.own_minimum
 }
 
+pub spec fn consent_of(state: State, id: Str) -> Consent {
+  state.students.row(id)?.consent else :pending
+}
+
+pub spec fn is_newly_withdrawn(before: State, after: State, id: Str) -> Bool {
+  consent_of(before, id) != :withdrawn and consent_of(after, id) == :withdrawn
+}
+
+// Each page is as it was, or has been reopened with an entry for each of its new versions. Those
+// name students who are on it and have just been withdrawn, and no such student's page is missed.
+pub spec fn reopens_only_for_withdrawals(before: State, after: State, by: Str, at: Moment) -> Bool {
+  (every page: Int {
+    identical(after.statuses.row(page), before.statuses.row(page))
+      or (after.stage(page) == :draft
+        and after.version(page) > before.version(page)
+        and after.status(page).needs_recall == before.status(page).was_sent())
+  })
+    and (every page: Int {
+      every version: Int {
+        if before.version(page) < version <= after.version(page) {
+          before.history.row((page, version)) is none
+            and after.history.row((page, version)) is some(entry)
+            and entry.action == :consent_withdrawn
+            and entry.stage == :draft
+            and entry.needs_recall == before.status(page).was_sent()
+            and entry.by.id == by
+            and entry.at == at
+            and entry.approved is none
+            and entry.student is some(id)
+            and before.shows(page, id)
+            and is_newly_withdrawn(before, after, id)
+        } else {
+          identical(after.history.row((page, version)), before.history.row((page, version)))
+        }
+      }
+    })
+    and every page: Int {
+      every id: Text {
+        if before.shows(page, id) and is_newly_withdrawn(before, after, id) {
+          after.version(page) > before.version(page)
+        }
+      }
+    }
+}
+
 // `seen` is the consent version that the caller gave. It only matters after a withdrawal, which
 // mustn't be replaced by someone who doesn't know of it.
 pub fn grant(edit state: State, tx: Tx, id: Str, seen: Int?) {
@@ -52,6 +97,10 @@ pub fn withdraw(edit state: State, tx: Tx, id: Str) {
 
   claim every page: Int {
     if not (old state).shows(page, id) { state.status(page) == (old state).status(page) }
+  }
+
+  claim if succeeds {
+    reopens_only_for_withdrawals(old state, state, tx.user_id, tx.now)
   }
 
   // Those that were released are flagged for recall, and no flag is lost.

@@ -2,7 +2,7 @@
 import json { Json }
 import server/saved_state { Tx }
 import ./access
-import ./consent
+import ./consent { consent_of, is_newly_withdrawn, reopens_only_for_withdrawals }
 import ./sheet { Row }
 import ./state { Consent, Name, SchoolId, State, Student }
 import ./students
@@ -31,11 +31,116 @@ pub data Report is Json {
 // Gives the answer or the refusal that `load` would.
 pub fn dry_run(state: State, rows: [Row]) -> Report { report(state, check(state, rows)) }
 
+// Nobody is removed, and each student's consent has changed at most once, with a true record.
+spec fn decides_once(before: State, after: State, by: Str, at: Moment) -> Bool {
+  every id: Text {
+    earlier = before.students.row(id)
+    version = earlier?.consent_version() else 0
+    if after.students.row(id) is some(student) {
+      if student.consent == consent_of(before, id) {
+        student.consent_recorded == earlier?.consent_recorded
+          and student.consent_version() == version
+      } else {
+        consent_of(before, id) != :withdrawn
+          and student.consent != :pending
+          and student.consent_version() == version + 1
+          and student.consent_recorded is some(recorded)
+          and recorded.by.id == by
+          and recorded.at == at
+      }
+    } else {
+      earlier is none
+    }
+  }
+}
+
+// The only new rows among past decisions are those that have just been replaced.
+spec fn keeps_replaced_decisions(before: State, after: State) -> Bool {
+  every id: Text {
+    every version: Int {
+      (earlier, later) =
+        (before.past_decisions.row((id, version)), after.past_decisions.row((id, version)))
+      if consent_of(after, id) != consent_of(before, id)
+          and before.students.row(id) is some(student)
+          and student.latest_decision() is some(replaced)
+          and version == student.consent_version() {
+        earlier is none and later == replaced
+      } else {
+        identical(later, earlier)
+      }
+    }
+  }
+}
+
+// All that a load, or any part of one, may do to consent and to pages.
+spec fn only_decides(before: State, after: State, by: Str, at: Moment) -> Bool {
+  decides_once(before, after, by, at)
+    and keeps_replaced_decisions(before, after)
+    and reopens_only_for_withdrawals(before, after, by, at)
+}
+
+// Two parts of a load add up to one, unless they both decide for the same student.
+proof fn parts_add_up(first: State, middle: State, last: State, by: Str, at: Moment) {
+  require only_decides(first, middle, by, at), only_decides(middle, last, by, at)
+  require identical(middle.layouts, first.layouts)
+  require every id: Text {
+    consent_of(middle, id) == consent_of(first, id)
+      or consent_of(last, id) == consent_of(middle, id)
+  }
+
+  claim decides_once(first, last, by, at)
+  claim keeps_replaced_decisions(first, last)
+  claim reopens_only_for_withdrawals(first, last, by, at)
+
+  prove every id: Text {
+    is_newly_withdrawn(first, last, id)
+      == (is_newly_withdrawn(first, middle, id) or is_newly_withdrawn(middle, last, id))
+  }
+
+  prove every page: Int {
+    first.version(page) <= middle.version(page) <= last.version(page)
+      and middle.status(page).was_sent() == first.status(page).was_sent()
+  }
+}
+
 pub fn load(edit state: State, edit tx: Tx, rows: [Row]) -> Report {
+  // A withdrawal is never replaced.
+  claim if succeeds {
+    every id: Text {
+      if consent_of(old state, id) == :withdrawn { consent_of(state, id) == :withdrawn }
+    }
+  }
+
+  claim if succeeds { decides_once(old state, state, tx.user_id, tx.now) }
+  claim if succeeds { keeps_replaced_decisions(old state, state) }
+  claim if succeeds {
+    reopens_only_for_withdrawals(old state, state, tx.user_id, tx.now)
+  }
+
   access.check_adviser(tx)
   listings = check(state, rows)
   planned = report(state, listings)
-  for listing in listings { apply(edit state, edit tx, listing) }
+  start = copy state
+  for listing in listings {
+    invariant decides_once(old state, state, tx.user_id, tx.now)
+    invariant keeps_replaced_decisions(old state, state)
+    invariant reopens_only_for_withdrawals(old state, state, tx.user_id, tx.now)
+
+    spec so_far = state
+    id = enroll(edit state, edit tx, listing)
+    proof parts_add_up(old state, so_far, state, tx.user_id, tx.now)
+    current = state.students.get(id)?.consent else panic("the student has just been enrolled")
+    if current != (start.students.get(id)?.consent else :pending) {
+      panic("no student is in two rows")
+    }
+
+    if listing.answer != :blank and effect_of(listing.answer, current) != :held {
+      spec enrolled = state
+      decide(edit state, edit tx, id, granted: listing.answer == :yes)
+      proof parts_add_up(old state, enrolled, state, tx.user_id, tx.now)
+    }
+  }
+
   planned
 }
 
@@ -129,19 +234,37 @@ fn report(state: State, listings: [Listing]) -> Report {
   }
 }
 
-// Does for one row what the adviser's own requests would.
-fn apply(edit state: State, edit tx: Tx, listing: Listing) {
-  Listing { school_id, name, answer } = listing
-  is_held = effect(state, listing) == :held
+// Adds the row's student, or gives them its name. Returns their id.
+fn enroll(edit state: State, edit tx: Tx, listing: Listing) -> Text {
+  claim if succeeds { only_decides(old state, state, tx.user_id, tx.now) }
+  claim if succeeds {
+    every id: Text { consent_of(state, id) == consent_of(old state, id) }
+  }
+
+  Listing { school_id, name, .. } = listing
   id = state.holder_of(school_id)
-    else students.add(edit state, edit tx, Student { name, school_id })
+    else return students.add(edit state, edit tx, Student { name, school_id })
   if state.students.get(id)?.name != name { students.rename(edit state, tx, id, name) }
-  if answer == :blank or is_held { return }
-  if answer == :yes {
+  id
+}
+
+// Does what the adviser's own request would, if it named no version.
+fn decide(edit state: State, edit tx: Tx, id: Str, granted: Bool) {
+  claim if succeeds { decides_once(old state, state, tx.user_id, tx.now) }
+  claim if succeeds { keeps_replaced_decisions(old state, state) }
+  claim if succeeds {
+    reopens_only_for_withdrawals(old state, state, tx.user_id, tx.now)
+  }
+
+  claim every other: Text {
+    if other != id { consent_of(state, other) == consent_of(old state, other) }
+  }
+
+  if granted {
     consent.grant(edit state, tx, id, seen: none)
   } else {
     consent.withdraw(edit state, tx, id)
   }
 
-  consent.log_decision(edit tx, id, granted: answer == :yes)
+  consent.log_decision(edit tx, id, granted)
 }
