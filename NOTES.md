@@ -1,11 +1,13 @@
 # Notes
 
 ## Open questions about the spec
-- **Is a column headed `Consent` ours?** No. Headings are compared exactly, so it's ignored like any
-  other column, and so is each "no" in it. The dry run then shows nothing granted or withdrawn.
-- **Should a sheet's "yes" count for someone whose withdrawal it can't find?** It does. If a student
-  who withdrew was removed, has another school id, or has none and a name that differs at all from
-  the sheet's, the row adds a new student who consents. The dry run lists them in `added`.
+- **Should a load remove a student who has left, but is still pictured?** It doesn't, since rule 8
+  outranks the ticket. Someone who is tagged on a page, or on the printer's copy of one, stays and is
+  in `not_listed`, and the rest of the load goes ahead. They count towards `roster_full`, and can
+  still be short. A later load removes them once they're off those pages.
+- **Should a sheet with a header and no students be refused with `remove_missing`?** It isn't. It
+  removes everyone who may be removed, just as a sheet that was cut short removes those it lost. The
+  dry run lists them in `removed`.
 
 ## Rules that must always hold
 1. Only an adviser signs off on a page, releases a signature, records consent, or sets the budget
@@ -31,10 +33,12 @@
     never rewritten and whose newest entry is their consent now.
 12. A signoff's entry shows exactly what was signed off, for good.
 13. No two students on the roster share a school id.
-14. A load of a sheet happens whole or not at all, even in a crash. If nothing has changed since its
-    dry run, it does exactly what that said.
+14. A load of a sheet, with any removals, happens whole or not at all, even in a crash. If nothing
+    has changed since its dry run, it does exactly what that said.
 15. A load never replaces a withdrawal, and loading the same sheet again straight away changes
     nothing.
+16. A load removes nobody unless it's asked to, and never anyone who is in the sheet, has no school
+    id, or whose consent is withdrawn.
 
 ## Other rules
 The owner has decided these:
@@ -63,6 +67,10 @@ The owner has decided these:
   `students` or in a list of who is `short`.
 - Each decision in a sheet has the effect that it would have alone, in the sheet's order. So a page
   gets one entry for each of its students who is withdrawn.
+- A sheet's headings match in any ASCII letter case, so `consent` and `Consent` are a repeated column.
+- A sheet's "yes" counts for someone whose withdrawal it can't find.
+- `roster_full` goes by the roster's size after the load.
+- `POST /roster` refuses any query parameter but `dry_run` and `remove_missing`.
 
 The rest are the builder's:
 - A new book has a budget of 0, so nothing can be laid out until an adviser sets one.
@@ -84,7 +92,7 @@ The rest are the builder's:
 - A sheet is read as CSV whatever its `Content-Type` says.
 - A row is `repeated` even if the earlier row with its school id is bad too.
 - A load logs each `yes` and `no` that isn't held, even one that changes nothing, as the consent route
-  does. A dry run logs none.
+  does. It logs its removals before those. A dry run logs neither.
 - Every editor and adviser can read the whole book, the roster and each student's consent.
 - The log says who tried each write, but not what was in its URL. Once they're saved, it names each
   decision on consent, release, reopened page, removed student and revoked editor, by id or number.
