@@ -49,9 +49,11 @@ fn next_filled_row(edit reader: csv.Reader) -> Bool {
 }
 
 fn column(header: [Text], name: Str) -> Int? {
-  if header.count(cell => unicode.trim(cell) == name) > 1 {
+  if header.count(cell => is_heading(cell, name)) > 1 {
     fail error.bad_request("The sheet repeats its school_id, name or consent column.")
   }
 
-  header.find_where(cell => unicode.trim(cell) == name)
+  header.find_where(cell => is_heading(cell, name))
 }
+
+fn is_heading(cell: Str, name: Str) -> Bool { unicode.trim(cell).equals_no_case_ascii(name) }

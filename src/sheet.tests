@@ -4,8 +4,16 @@ fn row(line: Int, school_id: Str, name: Str, consent: Str = "") -> Row {
 
 test "columns come in any order, and others are ignored even if they repeat" {
   expect read("x,consent,name,x,,school_id,\n1,No,Ann,2,3,007,4") == [row(2, "007", "Ann", "No")]
-  expect read("name,school_id,Consent\nAnn,7,no\n") == [row(2, "7", "Ann")]
+  expect read("name,school_id,consents\nAnn,7,no\n") == [row(2, "7", "Ann")]
   expect read("school_id,name").is_empty()
+}
+
+test "headings match in any ASCII letter case" {
+  header = each("School_ID,Name,Consent", "SCHOOL_ID, NAME ,CONSENT", "school_id,nAmE,consenT")
+  expect read("{header}\na-7,Ann,no") == [row(2, "a-7", "Ann", "no")]
+
+  // Unicode's upper case of a long s is S.
+  expect read("school_id,name,con\u{17f}ent\n7,Ann,no") == [row(2, "7", "Ann")]
 }
 
 test "a byte order mark and spaces are dropped, inside quotes or around them" {
@@ -32,11 +40,14 @@ test "what isn't a sheet is refused" {
     ",\n",
     "school_id,consent\n7,no",
     "name\nAnn",
-    "School_ID,name\n7,Ann",
+    "School ID,name\n7,Ann",
     "school_id;name\n7;Ann",
     "school_id,name, name\n7,Ann,Ann",
     "school_id,name,school_id",
     "school_id,name,consent,consent\n7,Ann,yes,no",
+    "school_id,name,consent,Consent\n7,Ann,yes,no",
+    "school_id,name,NAME\n7,Ann,Ann",
+    "School_ID,name,school_id\n7,Ann,7",
     "school_id,name\n7",
     "school_id,name\n7,Ann,",
     "school_id,name\n7,Ruiz, Bo",
