@@ -1,6 +1,8 @@
 // The route that loads the school office's sheet.
+import error
 import json { Json }
 import system
+import url
 import server/http { Request, Response }
 import server/verbs { Verbs }
 import ./access { Adviser }
@@ -24,6 +26,14 @@ pub fn add_routes(edit router: http.Router<Text>) {
 
 data Mode is http.Query { dry_run: Bool = false }
 
+// `Mode` ignores other names, so a misspelt dry run would really load the sheet.
+fn check_query_names(request: Request) {
+  (_, query) = request.target().cut('?')
+  if url.parse_query(query else "").any(param => param.name != "dry_run") {
+    fail error.bad_request("The only query parameter is dry_run.")
+  }
+}
+
 // This begins with the same two fields as every other refusal.
 data Refusal is Json {
   error: Text = "bad_sheet",
@@ -36,6 +46,7 @@ fn refuse(bad: BadSheet) -> Response {
 }
 
 fn load(adviser: Adviser, request: Request, mode: Mode, body: http.Body) -> Response {
+  check_query_names(request)
   rows = request.compute(() => sheet.read(body.bytes))
   if mode.dry_run {
     return database.read(request, state => {
