@@ -5,8 +5,8 @@ import server/access_test { Customer }
 import server/request_search
 import server/scenarios { anonymous, checkpoint }
 import ./desk {
-  act, adviser, approve, consenting_student, new_editor, open_desk, put_consent, put_page,
-  send_release, send_sheet, stages, try_sheet, version_of, with_server, with_token,
+  act, adviser, approve, consenting_student, new_editor, open_desk, post_student, put_consent,
+  put_page, send_release, send_sheet, stages, try_sheet, version_of, with_server, with_token,
 }
 
 with scenarios
@@ -153,6 +153,12 @@ test "the log has the decisions that would have to be made again after a restore
 // Takes a signature through a release and a recall, and leaves pages at several stages for the
 // generated requests to work on. Everyone shares one book, so this has to work twice on it.
 fn set_up_staff(name: Str) -> Customer {
+  // Given this example, the access test makes up a new school id for each student that it adds.
+  // Otherwise it sends one twice, is refused, and gives up on POST /students. The removal frees the
+  // school id, so that the search can replay this.
+  visitor = post_student(name, school_id: name).text_at("id")
+  expect adviser().delete("/students/{visitor}").status() == 204
+
   (editor, student) = (open_desk(), consenting_student(name))
   for page in 1..=4 { approve(editor, page, [student]) }
 
