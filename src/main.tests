@@ -92,6 +92,7 @@ const routes_with_values: List<Text> = [
   "PUT /students/*/minimum",
   "DELETE /students/*/minimum",
   "POST /roster?dry_run=*",
+  "POST /roster?remove_missing=*",
   "POST /roster?*=true",
   "GET /spreads/*",
   "PUT /spreads/*",

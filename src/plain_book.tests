@@ -73,6 +73,7 @@ pub data Report {
   granted: List<Text> = [],
   withdrawn: List<Text> = [],
   held: List<Text> = [],
+  removed: List<Text> = [],
   reopened: List<Int> = [],
   recalled: List<Int> = [],
   not_listed: List<Text> = [],

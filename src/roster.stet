@@ -16,20 +16,26 @@ type Answer = yes | no | blank
 // A row that has been checked.
 data Listing { school_id: SchoolId, name: Name, answer: Answer }
 
-// What a load does. The first five have school ids, and `not_listed` has students' ids.
+// A sheet that can be loaded, and the ids of the students to remove, in the roster's order.
+data Plan { listings: List<Listing>, leavers: List<Text> }
+
+// What a load does. The first six have school ids, and `not_listed` has students' ids.
 pub data Report is Json {
   added: List<Text>,
   renamed: List<Text>,
   granted: List<Text>,
   withdrawn: List<Text>,
   held: List<Text>,
+  removed: List<Text>,
   reopened: List<Int>,
   recalled: List<Int>,
   not_listed: List<Text>,
 }
 
 // Gives the answer or the refusal that `load` would.
-pub fn dry_run(state: State, rows: [Row]) -> Report { report(state, check(state, rows)) }
+pub fn dry_run(state: State, rows: [Row], remove_missing: Bool) -> Report {
+  report(state, make_plan(state, rows, remove_missing))
+}
 
 // Nobody is removed, and each student's consent has changed at most once, with a true record.
 spec fn decides_once(before: State, after: State, by: Str, at: Moment) -> Bool {
@@ -103,7 +109,7 @@ proof fn parts_add_up(first: State, middle: State, last: State, by: Str, at: Mom
   }
 }
 
-pub fn load(edit state: State, edit tx: Tx, rows: [Row]) -> Report {
+pub fn load(edit state: State, edit tx: Tx, rows: [Row], remove_missing: Bool) -> Report {
   // A withdrawal is never replaced.
   claim if succeeds {
     every id: Text {
@@ -111,15 +117,31 @@ pub fn load(edit state: State, edit tx: Tx, rows: [Row]) -> Report {
     }
   }
 
+  claim if succeeds {
+    reopens_only_for_withdrawals(old state, state, tx.user_id, tx.now)
+  }
+
+  access.check_adviser(tx)
+  plan = make_plan(state, rows, remove_missing)
+  planned = report(state, plan)
+
+  // These go first, since the sheet's new students may need their room.
+  for id in plan.leavers {
+    students.remove(edit state, tx, id)
+    students.log_removal(edit tx, id)
+  }
+
+  load_listings(edit state, edit tx, plan.listings)
+  planned
+}
+
+fn load_listings(edit state: State, edit tx: Tx, listings: [Listing]) {
   claim if succeeds { decides_once(old state, state, tx.user_id, tx.now) }
   claim if succeeds { keeps_replaced_decisions(old state, state) }
   claim if succeeds {
     reopens_only_for_withdrawals(old state, state, tx.user_id, tx.now)
   }
 
-  access.check_adviser(tx)
-  listings = check(state, rows)
-  planned = report(state, listings)
   start = copy state
   for listing in listings {
     invariant decides_once(old state, state, tx.user_id, tx.now)
@@ -140,12 +162,33 @@ pub fn load(edit state: State, edit tx: Tx, rows: [Row]) -> Report {
       proof parts_add_up(old state, enrolled, state, tx.user_id, tx.now)
     }
   }
-
-  planned
 }
 
 // Refuses the sheet unless all of it can be loaded.
-fn check(state: State, rows: [Row]) -> List<Listing> {
+fn make_plan(state: State, rows: [Row], remove_missing: Bool) -> Plan {
+  listings = check_rows(state, rows)
+  leavers: List<Text> = if remove_missing { find_leavers(state, rows) } else { [] }
+  newcomers = listings.count(listing => state.holder_of(listing.school_id) is none)
+  students.check_room(state, newcomers, leavers.size)
+  Plan { listings, leavers }
+}
+
+// The students who aren't in the sheet, and may be removed. No sheet could list someone who has no
+// school id, and a later one could bring a withdrawn student back with an old "yes". Someone who is
+// still pictured has to stay, or their consent could never be withdrawn.
+fn find_leavers(state: State, rows: [Row]) -> List<Text> {
+  listed = Set.of(rows.map(row => row.school_id))
+  state.students.keys_in(:all).filter(id => {
+    state.students.get(id) is some(student)
+      and student.school_id is some(school_id)
+      and not listed.has(school_id)
+      and student.consent != :withdrawn
+      and state.pages_showing(id).is_empty()
+      and state.recalled_pages_showing(id).is_empty()
+  })
+}
+
+fn check_rows(state: State, rows: [Row]) -> List<Listing> {
   // A second record for one of these students could get round their withdrawal.
   var unmatched_names = Set<Text>()
   for student in state.students.all().values() {
@@ -163,7 +206,6 @@ fn check(state: State, rows: [Row]) -> List<Listing> {
   }
 
   if not problems.is_empty() { fail BadSheet { problems } }
-  students.check_room(state, listings.count(listing => state.holder_of(listing.school_id) is none))
   listings
 }
 
@@ -211,7 +253,8 @@ fn school_ids_where(listings: [Listing], test: fn(Listing) -> Bool) -> List<Text
 }
 
 // No student is in two rows, so each row's effect can be worked out from the book as it stands.
-fn report(state: State, listings: [Listing]) -> Report {
+fn report(state: State, plan: Plan) -> Report {
+  Plan { listings, leavers } = plan
   withdrawn = school_ids_where(listings, listing => effect(state, listing) == :withdrawn)
   var pages = Set<Int>()
   for school_id in withdrawn {
@@ -220,6 +263,7 @@ fn report(state: State, listings: [Listing]) -> Report {
 
   reopened = pages.keys().sorted()
   listed = Set.of(listings.filter_map(listing => state.holder_of(listing.school_id)))
+  leaving = Set.of(leavers)
   Report {
     added: school_ids_where(listings, listing => known_student(state, listing) is none),
     renamed: school_ids_where(listings, listing => {
@@ -228,9 +272,13 @@ fn report(state: State, listings: [Listing]) -> Report {
     granted: school_ids_where(listings, listing => effect(state, listing) == :granted),
     withdrawn,
     held: school_ids_where(listings, listing => effect(state, listing) == :held),
+    removed: leavers.map(id => {
+      state.students.get(id)?.school_id else panic("a leaver has a school id")
+    }),
     reopened,
     recalled: reopened.filter(page => state.stage(page) == :released),
-    not_listed: state.students.keys_in(:all).filter(id => not listed.has(id)),
+    not_listed: state.students.keys_in(:all)
+      .filter(id => not listed.has(id) and not leaving.has(id)),
   }
 }
 

@@ -24,13 +24,13 @@ pub fn add_routes(edit router: http.Router<Text>) {
   router.with(limits, group => group.write("POST /roster", load))
 }
 
-data Mode is http.Query { dry_run: Bool = false }
+data Mode is http.Query { dry_run: Bool = false, remove_missing: Bool = false }
 
 // `Mode` ignores other names, so a misspelt dry run would really load the sheet.
 fn check_query_names(request: Request) {
   (_, query) = request.target().cut('?')
-  if url.parse_query(query else "").any(param => param.name != "dry_run") {
-    fail error.bad_request("The only query parameter is dry_run.")
+  if url.parse_query(query else "").any(param => param.name is not "dry_run" | "remove_missing") {
+    fail error.bad_request("The only query parameters are dry_run and remove_missing.")
   }
 }
 
@@ -50,13 +50,19 @@ fn load(adviser: Adviser, request: Request, mode: Mode, body: http.Body) -> Resp
   rows = request.compute(() => sheet.read(body.bytes))
   if mode.dry_run {
     return database.read(request, state => {
-      report = roster.dry_run(state, rows) catch BadSheet(bad) { return refuse(bad) }
+      report = roster.dry_run(state, rows, mode.remove_missing) catch BadSheet(bad) {
+        return refuse(bad)
+      }
+
       http.json_of(200, report)
     })
   }
 
   database.write(request, adviser, (state, tx) => {
-    report = roster.load(edit state, edit tx, rows) catch BadSheet(bad) { return refuse(bad) }
+    report = roster.load(edit state, edit tx, rows, mode.remove_missing) catch BadSheet(bad) {
+      return refuse(bad)
+    }
+
     http.json_of(200, report)
   })
 }

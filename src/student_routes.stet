@@ -193,7 +193,7 @@ fn clear_minimum(adviser: Adviser, request: Request, id: Str) -> Response {
 fn remove(adviser: Adviser, request: Request, id: Str) -> Response {
   database.write(request, adviser, (state, tx) => {
     students.remove(edit state, tx, id)
-    tx.log_after_commit("removed student {id}")
+    students.log_removal(edit tx, id)
     http.empty(204)
   })
 }

@@ -21,8 +21,8 @@ fn school_id_taken() -> error.Error {
   error.conflict("Another student has that school id.", code: "school_id_taken")
 }
 
-pub fn check_room(state: State, newcomers: Size) {
-  if state.students.size() + newcomers > max_students {
+pub fn check_room(state: State, newcomers: Size, leavers: Size = 0) {
+  if state.students.size() + newcomers - leavers > max_students {
     fail error.conflict("The roster is full.", code: "roster_full")
   }
 }
@@ -116,3 +116,5 @@ pub fn remove(edit state: State, tx: Tx, id: Str) {
   state.students.remove(id)
   _ = state.past_decisions.remove_range(:under(id))
 }
+
+pub fn log_removal(edit tx: Tx, id: Str) { tx.log_after_commit("removed student {id}") }
