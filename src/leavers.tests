@@ -1,5 +1,6 @@
 // Loads that remove the students who have left, starting with the owner's cases.
 import json { Json }
+import tasks
 import server/scenarios { Reply, checkpoint, kill, start, stored_rows }
 import ./desk {
   act, adviser, approve, new_editor, new_student, open_desk, post_student, put_consent, put_page,
@@ -181,5 +182,42 @@ test "removals that are asked for unclearly don't happen" {
     }
 
     expect ids() == [ann]
+  })
+}
+
+test "a retry of a load gets its first answer, and removes nobody who has joined since" {
+  with_server(() => {
+    (client, _) = (adviser().with_header("idempotency-key", "k"), post_student("Ann", "1"))
+    first = send_sheet(client, "school_id,name", removing)
+    bo = post_student("Bo", "2").text_at("id")
+    expect first.json_at("removed") == `["1"]`
+    expect send_sheet(client, "school_id,name", removing).body == first.body and ids() == [bo]
+  })
+}
+
+test "if a load races a withdrawal and a tag, whoever they reach first stays" {
+  with_server(() => {
+    editor = open_desk()
+    (ann, bo) = (post_student("Ann", "1").text_at("id"), post_student("Bo", "2").text_at("id"))
+    [load, withdrawal, tag] = simulate(only: [], () => tasks.map_index(3, i => match i {
+      0 => send_sheet(adviser(), "school_id,name", removing)
+      1 => put_consent(adviser(), ann, false)
+      else => put_page(editor, 1, [bo], version: 0)
+    })) else panic("there are three replies")
+
+    var report = Report {}
+    for (id, school_id, reply, too_late) in [
+      (ann, "1", withdrawal, "404 not_found"),
+      (bo, "2", tag, "409 unknown_student"),
+    ] {
+      if reply.status() == 200 {
+        report.not_listed.push(id)
+      } else {
+        expect refusal(reply) == too_late
+        report.removed.push(school_id)
+      }
+    }
+
+    expect load.body == json.encode(report) and ids() == report.not_listed
   })
 }

@@ -77,6 +77,28 @@ test "whatever fails, a load happens whole or not at all, and is kept once it's 
   })
 }
 
+test "whatever fails, a load's removals happen with the rest of it or not at all" {
+  with_server(() => {
+    editor = open_desk()
+    first = "school_id,name,consent | 1,Ann,yes | 2,Bo,yes | 3,Cy,"
+    expect send_sheet(adviser(), first).status() == 200
+    ids = [0, 1].map(i => editor.get("/students").text_at("students.{i}.id"))
+    approve(editor, 1, [ids[0]])
+    before = editor.get("/students").body
+    sheet = "school_id,name,consent | 1,Ann,no | 4,Di,yes"
+    reply = simulate(() => send_sheet(adviser(), sheet, "?remove_missing=true"))
+
+    (roster, history) = (editor.get("/students"), editor.get("/students/{ids[1]}/consent/history"))
+    if reply.end is :status(200) or roster.body != before {
+      expect roster.int_at("students.size") == 2 and roster.text_at("students.1.name") == "Di"
+      expect roster.text_at("students.0.consent") == "withdrawn" and version_of(1) == 4
+      expect history.status() == 404
+    } else {
+      expect history.int_at("entries.size") == 1 and version_of(1) == 3
+    }
+  })
+}
+
 // Every route that takes a value in its path or its query, with a `*` for that value.
 const routes_with_values: List<Text> = [
   "DELETE /editors/*",
@@ -177,6 +199,11 @@ fn set_up_staff(name: Str) -> Customer {
   for answer in ["yes", "no"] {
     sheet = "school_id,name,consent | {student},Flo,{answer}"
     expect try_sheet(adviser(), sheet).body == send_sheet(adviser(), sheet).body
+  }
+
+  // The second sheet leaves out the student that the first one adds.
+  for sheet in ["school_id,name | {visitor},Gus", "school_id,name"] {
+    expect send_sheet(adviser(), sheet, "?remove_missing=true").status() == 200
   }
 
   for page in 5..=8 { approve(editor, page, [student]) }

@@ -3,7 +3,7 @@ import json { Json }
 import server/scenarios { Reply, TestClient, kill, start }
 import ./desk {
   act, adviser, new_editor, new_student, put_consent, put_page, put_school_id, refusal,
-  send_release, send_sheet, set_book, start_spread, try_sheet, with_server,
+  send_release, send_sheet, set_book, start_spread, with_server,
 }
 import ./plain_book {
   Book, Consent, Decision, Event, facing_pages, last_page, Line, Member, Move, Refusals, Report,
@@ -55,6 +55,7 @@ type Step =
   | rename(Pupil, Pupil)  // to another's name, so that names tie
   | give_badge(Pupil, Badge)
   | load(Rows)
+  | load_and_remove(Rows)
   | leave_or_join(Pupil)
   | set_minimum(Small)
   | reshape(Shape)
@@ -128,7 +129,7 @@ fn Run.join(edit self, pupil: Pupil) {
 }
 
 // Each sheet is tried, loaded, and then loaded again, which the model isn't told of.
-fn Run.load(edit self, rows: [(Badge, Pupil, Bool?)]) {
+fn Run.load(edit self, rows: [(Badge, Pupil, Bool?)], remove_missing: Bool) {
   lines = rows.map(((badge, pupil, consent)) => Line {
     school_id: badge.school_id,
     name: pupil.name,
@@ -146,9 +147,15 @@ fn Run.load(edit self, rows: [(Badge, Pupil, Bool?)]) {
     sheet.add(" | {line.school_id},{line.name},{consent}")
   }
 
-  planned = try_sheet(adviser(), sheet)
+  (query, dry_query) = if remove_missing {
+    ("?remove_missing=true", "?remove_missing=true&dry_run=true")
+  } else {
+    ("", "?dry_run=true")
+  }
+
+  planned = send_sheet(adviser(), sheet, dry_query)
   @compare()
-  reply = send_sheet(adviser(), sheet)
+  reply = send_sheet(adviser(), sheet, query)
   expect reply.status() == planned.status() and reply.body == planned.body
   problems = @book.problems(lines)
   if not problems.is_empty() {
@@ -157,13 +164,13 @@ fn Run.load(edit self, rows: [(Badge, Pupil, Bool?)]) {
   }
 
   roster = @list<ShownStudent>("/students", "students")
-  report = @book.load(lines, school_id => {
+  report = @book.load(lines, remove_missing, school_id => {
     roster.first_where(student => student.school_id == school_id)?.id
       else panic("they weren't added")
   })
 
   expect reply.body == json.encode(report)
-  expect send_sheet(adviser(), sheet).body
+  expect send_sheet(adviser(), sheet, query).body
     == json.encode(Report { held: report.held, not_listed: report.not_listed })
 }
 
@@ -219,7 +226,8 @@ fn Run.take_step(edit self, step: Step) {
       reply = put_school_id(adviser(), id, badge.school_id)
       expect_outcome(reply, @book.set_school_id(id, badge.school_id))
     }
-    :load(rows) => @load(rows)
+    :load(rows) => @load(rows, remove_missing: false)
+    :load_and_remove(rows) => @load(rows, remove_missing: true)
     :leave_or_join(pupil) => {
       id = @id(pupil)
       if @book.position(id) is none { return @join(pupil) }
@@ -456,4 +464,21 @@ test "the server agrees with a plain model, when a sheet decides for students wh
       :load([(:seven, :ann, true), (:padded, :bo, false), (:upper, :cy, true), (:nine, :bo, true)]),
     ],
   )
+}
+
+test "the server agrees with a plain model, when those who have left are still pictured" {
+  answer: Bool? = each(true, false, none)
+  check_steps(:two_of_two, each([], [1]), [
+    :give_badge(:di, :nine),
+    :rework(1, []),
+    :lay_out(:editor, 3, [:cy]),
+    :load_and_remove([(:upper, :di, true), (:padded, :bo, answer)]),
+    :crash,
+    :move(:editor, 3, :clear),
+    :own_minimum(:ann, 0),
+    :load_and_remove([(:nine, :di, answer)]),
+    :approve_all,
+    :release(1),
+    :load_and_remove([]),
+  ])
 }

@@ -310,9 +310,14 @@ pub fn Book.problems(self, lines: [Line]) -> List<Problem> {
   problems
 }
 
-// Sends each row as requests of its own, and reports what they turned out to do. `new_id` gives the
-// id that the server chose for a school id.
-pub fn Book.load(edit self, lines: [Line], new_id: fn(Str) -> Text) -> Report {
+// Sends each row, and then each removal, as requests of their own, and reports what they turned out
+// to do. `new_id` gives the id that the server chose for a school id.
+pub fn Book.load(
+  edit self,
+  lines: [Line],
+  remove_missing: Bool,
+  new_id: fn(Str) -> Text,
+) -> Report {
   var report = Report {}
   sheets_before = copy @sheets
   for line in lines {
@@ -339,6 +344,16 @@ pub fn Book.load(edit self, lines: [Line], new_id: fn(Str) -> Text) -> Report {
       } else {
         report.withdrawn.push(line.school_id)
       }
+    }
+  }
+
+  for member in copy @roster {
+    school_id = member.school_id else continue
+    if remove_missing
+        and lines.all(line => line.school_id != school_id)
+        and member.consent() != :withdrawn
+        and @remove_member(member.id).is_empty() {
+      report.removed.push(school_id)
     }
   }
 
