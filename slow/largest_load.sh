@@ -1,13 +1,19 @@
 #!/bin/sh
-# Runs the largest load that the limits allow, which adds a million history entries. It can take
-# over a minute, so the gate leaves it out. Run it from the project's top.
+# Runs the largest loads that the limits allow. One adds a million history entries, and one removes
+# students while the printer has a million tags. They can take over a minute, so the gate leaves
+# them out. Run this from the project's top.
 set -e
 folder=$(mktemp -d)
 trap 'rm -rf "$folder"' EXIT
 stet build -o "$folder/server"
-stet build test/largest_sheet.stet --dev -o "$folder/script"
-cd "$folder"
 export PORT="${PORT:-18080}"
-PROGRAM="$folder/server" URL="http://127.0.0.1:$PORT" TAGS_PER_PAGE=1000 ./script 2>log ||
-  { tail log; exit 1; }
+for name in largest_sheet largest_removal; do
+  mkdir "$folder/$name"
+  stet build "test/$name.stet" --dev -o "$folder/$name/script"
+  (
+    cd "$folder/$name"
+    PROGRAM="$folder/server" URL="http://127.0.0.1:$PORT" TAGS_PER_PAGE=1000 ./script 2>log ||
+      { tail log; exit 1; }
+  )
+done
 echo "passed"

@@ -127,7 +127,7 @@ pub fn load(edit state: State, edit tx: Tx, rows: [Row], remove_missing: Bool) -
 
   // These go first, since the sheet's new students may need their room.
   for id in plan.leavers {
-    students.remove(edit state, tx, id)
+    students.erase(edit state, id)
     students.log_removal(edit tx, id)
   }
 
@@ -178,13 +178,14 @@ fn make_plan(state: State, rows: [Row], remove_missing: Bool) -> Plan {
 // still pictured has to stay, or their consent could never be withdrawn.
 fn find_leavers(state: State, rows: [Row]) -> List<Text> {
   listed = Set.of(rows.map(row => row.school_id))
+  at_printer = state.superseded_students()
   state.students.keys_in(:all).filter(id => {
     state.students.get(id) is some(student)
       and student.school_id is some(school_id)
       and not listed.has(school_id)
       and student.consent != :withdrawn
       and state.pages_showing(id).is_empty()
-      and state.recalled_pages_showing(id).is_empty()
+      and not at_printer.has(id)
   })
 }
 

@@ -210,11 +210,18 @@ fn keeps_roster(before: State, after: State) -> Bool {
   after.layouts.all_changes(before.layouts, (_, _, later) => {
     layout = later else return true
     layout.students.all(id => after.students.has(id))
+  }) and removes_nobody_pictured(before, after)
+}
+
+fn removes_nobody_pictured(before: State, after: State) -> Bool {
+  if after.students.all_changes(before.students, (id, _, _) => after.students.has(id)) {
+    return true
+  }
+
+  at_printer = after.superseded_students()
+  after.students.all_changes(before.students, (id, _, _) => {
+    after.students.has(id) or (after.pages_showing(id).is_empty() and not at_printer.has(id))
   })
-    and after.students.all_changes(before.students, (id, _, _) => {
-      after.students.has(id)
-        or (after.pages_showing(id).is_empty() and after.recalled_pages_showing(id).is_empty())
-    })
 }
 
 fn keeps_history(before: State, after: State) -> Bool {

@@ -276,6 +276,19 @@ pub fn State.recalled_pages_showing(self, student: Str) -> List<Int> {
   (intact + reworked).filter(page => @status(page).needs_recall).sorted()
 }
 
+// Everyone whom the printer has on a recalled page that has since been edited or cleared. This
+// reads those copies once, where `recalled_pages_showing` reads them all for each student.
+pub fn State.superseded_students(self) -> Set<Text> {
+  var ids = Set<Text>()
+  for page in @superseded.keys_in(:all) {
+    if @status(page).needs_recall and @superseded.get(page) is some(sent) {
+      ids.extend(sent.students)
+    }
+  }
+
+  ids
+}
+
 // Every spread has a page within the budget.
 pub spec fn State.has_spreads_within(self, budget: Int) -> Bool {
   every number: Int {

@@ -113,6 +113,11 @@ pub fn remove(edit state: State, tx: Tx, id: Str) {
     )
   }
 
+  erase(edit state, id)
+}
+
+// The caller has to have checked that the student isn't pictured, as `State.rules` will.
+pub fn erase(edit state: State, id: Str) {
   state.students.remove(id)
   _ = state.past_decisions.remove_range(:under(id))
 }
