@@ -133,7 +133,7 @@ spec fn remembers_decisions(before: State, after: State) -> Bool {
 }
 
 // The students' unique index also refuses a change that would break this.
-spec fn State.has_distinct_school_ids(self) -> Bool {
+pub spec fn State.has_distinct_school_ids(self) -> Bool {
   every school_id: Text {
     every id: Text {
       every other: Text {

@@ -37,7 +37,26 @@ pub fn dry_run(state: State, rows: [Row], remove_missing: Bool) -> Report {
   report(state, make_plan(state, rows, remove_missing))
 }
 
-// Nobody is removed, and each student's consent has changed at most once, with a true record.
+spec fn is_removed(before: State, after: State, id: Str) -> Bool {
+  before.students.row(id) is not none and after.students.row(id) is none
+}
+
+spec fn removes_nobody(before: State, after: State) -> Bool {
+  every id: Text { not is_removed(before, after, id) }
+}
+
+// The students whom a load removes, if it's asked to.
+spec fn is_leaver(state: State, rows: [Row], id: Str) -> Bool {
+  state.students.row(id) is some(student)
+    and student.school_id is some(school_id)
+    and (every row in rows { row.school_id != school_id })
+    and student.consent != :withdrawn
+    and every page: Int {
+      not state.shows(page, id) and not state.superseded_shows(page, id)
+    }
+}
+
+// Each student's consent has changed at most once, with a true record.
 spec fn decides_once(before: State, after: State, by: Str, at: Moment) -> Bool {
   every id: Text {
     earlier = before.students.row(id)
@@ -54,19 +73,20 @@ spec fn decides_once(before: State, after: State, by: Str, at: Moment) -> Bool {
           and recorded.by.id == by
           and recorded.at == at
       }
-    } else {
-      earlier is none
     }
   }
 }
 
-// The only new rows among past decisions are those that have just been replaced.
+// The only new rows among past decisions are those that have just been replaced, and a
+// student's rows go only when the student does.
 spec fn keeps_replaced_decisions(before: State, after: State) -> Bool {
   every id: Text {
     every version: Int {
       (earlier, later) =
         (before.past_decisions.row((id, version)), after.past_decisions.row((id, version)))
-      if consent_of(after, id) != consent_of(before, id)
+      if is_removed(before, after, id) {
+        later is none
+      } else if consent_of(after, id) != consent_of(before, id)
           and before.students.row(id) is some(student)
           and student.latest_decision() is some(replaced)
           and version == student.consent_version() {
@@ -78,9 +98,10 @@ spec fn keeps_replaced_decisions(before: State, after: State) -> Bool {
   }
 }
 
-// All that a load, or any part of one, may do to consent and to pages.
+// All that a sheet's rows, or any of them, may do to consent and to pages.
 spec fn only_decides(before: State, after: State, by: Str, at: Moment) -> Bool {
-  decides_once(before, after, by, at)
+  removes_nobody(before, after)
+    and decides_once(before, after, by, at)
     and keeps_replaced_decisions(before, after)
     and reopens_only_for_withdrawals(before, after, by, at)
 }
@@ -94,6 +115,7 @@ proof fn parts_add_up(first: State, middle: State, last: State, by: Str, at: Mom
       or consent_of(last, id) == consent_of(middle, id)
   }
 
+  claim removes_nobody(first, last)
   claim decides_once(first, last, by, at)
   claim keeps_replaced_decisions(first, last)
   claim reopens_only_for_withdrawals(first, last, by, at)
@@ -109,6 +131,22 @@ proof fn parts_add_up(first: State, middle: State, last: State, by: Str, at: Mom
   }
 }
 
+// A page that has reopened has a new entry, which names someone who is on it.
+proof fn spares_empty_pages(before: State, after: State, by: Str, at: Moment) {
+  require reopens_only_for_withdrawals(before, after, by, at)
+  claim every page: Int {
+    if before.layouts.row(page) is none { after.stage(page) == before.stage(page) }
+  }
+
+  prove every page: Int {
+    if after.version(page) > before.version(page) {
+      after.history.row((page, after.version(page))) is some(entry)
+        and entry.student is some(id)
+        and before.shows(page, id)
+    }
+  }
+}
+
 pub fn load(edit state: State, edit tx: Tx, rows: [Row], remove_missing: Bool) -> Report {
   // A withdrawal is never replaced.
   claim if succeeds {
@@ -118,7 +156,33 @@ pub fn load(edit state: State, edit tx: Tx, rows: [Row], remove_missing: Bool) -
   }
 
   claim if succeeds {
+    every id: Text {
+      is_removed(old state, state, id) == (remove_missing and is_leaver(old state, rows, id))
+    }
+  }
+
+  // Nobody goes while they're still on a page, or on the printer's copy of one.
+  claim if succeeds {
+    every id: Text {
+      every page: Int {
+        if is_removed(old state, state, id) {
+          not state.shows(page, id) and not state.printer_shows(page, id)
+        }
+      }
+    }
+  }
+
+  claim if succeeds { decides_once(old state, state, tx.user_id, tx.now) }
+  claim if succeeds { keeps_replaced_decisions(old state, state) }
+  claim if succeeds {
     reopens_only_for_withdrawals(old state, state, tx.user_id, tx.now)
+  }
+
+  claim if succeeds and (old state).has_distinct_school_ids() { state.has_distinct_school_ids() }
+  claim if succeeds {
+    every page: Int {
+      if (old state).layouts.row(page) is none { state.stage(page) == (old state).stage(page) }
+    }
   }
 
   access.check_adviser(tx)
@@ -126,24 +190,55 @@ pub fn load(edit state: State, edit tx: Tx, rows: [Row], remove_missing: Bool) -
   planned = report(state, plan)
 
   // These go first, since the sheet's new students may need their room.
-  for id in plan.leavers {
-    students.erase(edit state, id)
-    students.log_removal(edit tx, id)
-  }
-
+  remove_leavers(edit state, edit tx, plan.leavers)
   load_listings(edit state, edit tx, plan.listings)
+  if plan.leavers.any(id => state.students.has(id)) { panic("an id is never used again") }
+  proof spares_empty_pages(old state, state, tx.user_id, tx.now)
   planned
 }
 
+fn remove_leavers(edit state: State, edit tx: Tx, leavers: [Text]) {
+  claim every id: Text {
+    if leavers.has(id) {
+      state.students.row(id) is none
+    } else {
+      identical(state.students.row(id), (old state).students.row(id))
+    }
+  }
+
+  claim every id: Text {
+    every version: Int {
+      if leavers.has(id) {
+        state.past_decisions.row((id, version)) is none
+      } else {
+        identical(
+          state.past_decisions.row((id, version)),
+          (old state).past_decisions.row((id, version)),
+        )
+      }
+    }
+  }
+
+  for id in leavers {
+    students.erase(edit state, id)
+    students.log_removal(edit tx, id)
+  }
+}
+
 fn load_listings(edit state: State, edit tx: Tx, listings: [Listing]) {
+  claim if succeeds { removes_nobody(old state, state) }
   claim if succeeds { decides_once(old state, state, tx.user_id, tx.now) }
   claim if succeeds { keeps_replaced_decisions(old state, state) }
   claim if succeeds {
     reopens_only_for_withdrawals(old state, state, tx.user_id, tx.now)
   }
 
+  claim if succeeds and (old state).has_distinct_school_ids() { state.has_distinct_school_ids() }
+
   start = copy state
   for listing in listings {
+    invariant if (old state).has_distinct_school_ids() { state.has_distinct_school_ids() }
+    invariant removes_nobody(old state, state)
     invariant decides_once(old state, state, tx.user_id, tx.now)
     invariant keeps_replaced_decisions(old state, state)
     invariant reopens_only_for_withdrawals(old state, state, tx.user_id, tx.now)
@@ -166,6 +261,12 @@ fn load_listings(edit state: State, edit tx: Tx, listings: [Listing]) {
 
 // Refuses the sheet unless all of it can be loaded.
 fn make_plan(state: State, rows: [Row], remove_missing: Bool) -> Plan {
+  claim if succeeds {
+    every id: Text {
+      result.leavers.has(id) == (remove_missing and is_leaver(state, rows, id))
+    }
+  }
+
   listings = check_rows(state, rows)
   leavers: List<Text> = if remove_missing { find_leavers(state, rows) } else { [] }
   newcomers = listings.count(listing => state.holder_of(listing.school_id) is none)
@@ -177,14 +278,24 @@ fn make_plan(state: State, rows: [Row], remove_missing: Bool) -> Plan {
 // school id, and a later one could bring a withdrawn student back with an old "yes". Someone who is
 // still pictured has to stay, or their consent could never be withdrawn.
 fn find_leavers(state: State, rows: [Row]) -> List<Text> {
+  claim every id: Text { result.has(id) == is_leaver(state, rows, id) }
+
   listed = Set.of(rows.map(row => row.school_id))
   at_printer = state.superseded_students()
+  prove every school_id: Text {
+    listed.has(school_id) == any row in rows { row.school_id == school_id }
+  }
+
+  prove every id: Text {
+    if is_leaver(state, rows, id) { not at_printer.has(id) }
+  }
+
   state.students.keys_in(:all).filter(id => {
     state.students.get(id) is some(student)
       and student.school_id is some(school_id)
       and not listed.has(school_id)
       and student.consent != :withdrawn
-      and state.pages_showing(id).is_empty()
+      and not state.is_tagged(id)
       and not at_printer.has(id)
   })
 }
@@ -299,6 +410,7 @@ fn enroll(edit state: State, edit tx: Tx, listing: Listing) -> Text {
 
 // Does what the adviser's own request would, if it named no version.
 fn decide(edit state: State, edit tx: Tx, id: Str, granted: Bool) {
+  claim if succeeds { removes_nobody(old state, state) }
   claim if succeeds { decides_once(old state, state, tx.user_id, tx.now) }
   claim if succeeds { keeps_replaced_decisions(old state, state) }
   claim if succeeds {

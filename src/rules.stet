@@ -218,9 +218,12 @@ fn removes_nobody_pictured(before: State, after: State) -> Bool {
     return true
   }
 
+  // This saves searching the printer's copies for each of the students that a load removes.
   at_printer = after.superseded_students()
   after.students.all_changes(before.students, (id, _, _) => {
-    after.students.has(id) or (after.pages_showing(id).is_empty() and not at_printer.has(id))
+    after.students.has(id)
+      or (not after.is_tagged(id)
+        and (not at_printer.has(id) or after.recalled_pages_showing(id).is_empty()))
   })
 }
 

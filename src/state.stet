@@ -241,6 +241,14 @@ pub fn State.pages_showing(self, student: Str) -> List<Int> {
   @layouts.all_with_key(it => it.student, student).keys()
 }
 
+pub fn State.is_tagged(self, student: Str) -> Bool {
+  claim result == any page: Int { @shows(page, student) }
+
+  pages = @pages_showing(student)
+  prove if not pages.is_empty() { @shows(pages[0], student) }
+  not pages.is_empty()
+}
+
 // Whether the printer has a copy of the page, be it current or recalled.
 pub spec fn State.is_at_printer(self, page: Int) -> Bool {
   @statuses.row(page) is some(status) and (status.stage == :released or status.needs_recall)
@@ -276,12 +284,34 @@ pub fn State.recalled_pages_showing(self, student: Str) -> List<Int> {
   (intact + reworked).filter(page => @status(page).needs_recall).sorted()
 }
 
+pub spec fn State.superseded_shows(self, page: Int, student: Str) -> Bool {
+  @superseded.row(page) is some(sent) and sent.students.has(student)
+}
+
 // Everyone whom the printer has on a recalled page that has since been edited or cleared. This
 // reads those copies once, where `recalled_pages_showing` reads them all for each student.
 pub fn State.superseded_students(self) -> Set<Text> {
+  claim every id: Text {
+    result.has(id) == any page: Int { @superseded_shows(page, id) }
+  }
+
   var ids = Set<Text>()
-  for page in @superseded.keys_in(:all) {
-    if @status(page).needs_recall and @superseded.get(page) is some(sent) {
+  pages = @superseded.keys_in(:all)
+  for done, page in pages {
+    invariant every id: Text {
+      if ids.has(id) {
+        any other: Int { @superseded_shows(other, id) }
+      }
+    }
+
+    invariant every id: Text {
+      every i in 0..done {
+        if @superseded_shows(pages[i], id) { ids.has(id) }
+      }
+    }
+
+    if @superseded.get(page) is some(sent) {
+      prove every id in sent.students { @superseded_shows(page, id) }
       ids.extend(sent.students)
     }
   }
