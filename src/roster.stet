@@ -119,16 +119,6 @@ proof fn parts_add_up(first: State, middle: State, last: State, by: Str, at: Mom
   claim decides_once(first, last, by, at)
   claim keeps_replaced_decisions(first, last)
   claim reopens_only_for_withdrawals(first, last, by, at)
-
-  prove every id: Text {
-    is_newly_withdrawn(first, last, id)
-      == (is_newly_withdrawn(first, middle, id) or is_newly_withdrawn(middle, last, id))
-  }
-
-  prove every page: Int {
-    first.version(page) <= middle.version(page) <= last.version(page)
-      and middle.status(page).was_sent() == first.status(page).was_sent()
-  }
 }
 
 // A page that has reopened has a new entry, which names someone who is on it.
@@ -237,6 +227,7 @@ fn load_listings(edit state: State, edit tx: Tx, listings: [Listing]) {
 
   start = copy state
   for listing in listings {
+    // The rows so far keep to all that's claimed of the whole sheet.
     invariant if (old state).has_distinct_school_ids() { state.has_distinct_school_ids() }
     invariant removes_nobody(old state, state)
     invariant decides_once(old state, state, tx.user_id, tx.now)

@@ -244,9 +244,7 @@ pub fn State.pages_showing(self, student: Str) -> List<Int> {
 pub fn State.is_tagged(self, student: Str) -> Bool {
   claim result == any page: Int { @shows(page, student) }
 
-  pages = @pages_showing(student)
-  prove if not pages.is_empty() { @shows(pages[0], student) }
-  not pages.is_empty()
+  not @pages_showing(student).is_empty()
 }
 
 // Whether the printer has a copy of the page, be it current or recalled.
@@ -310,10 +308,7 @@ pub fn State.superseded_students(self) -> Set<Text> {
       }
     }
 
-    if @superseded.get(page) is some(sent) {
-      prove every id in sent.students { @superseded_shows(page, id) }
-      ids.extend(sent.students)
-    }
+    if @superseded.get(page) is some(sent) { ids.extend(sent.students) }
   }
 
   ids
