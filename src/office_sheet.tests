@@ -1,4 +1,4 @@
-// The owner's cases for loading the office's sheet, on a new book and an old one.
+// The owner's cases for loading the office's sheet, on a new book and an old one, and for slips.
 import json { Json }
 import server/scenarios { Reply, TestClient, kill, start }
 import ./desk {
@@ -15,6 +15,12 @@ const first_sheet =
 
 fn is_answer(reply: Reply, expected: Report) -> Bool {
   reply.status() == 200 and reply.body == json.encode(expected)
+}
+
+fn is_bad_request(reply: Reply, saying: Str) -> Bool {
+  reply.status() == 400
+    and reply.text_at("error") == "bad_request"
+    and reply.text_at("message").contains(saying)
 }
 
 fn problems(reply: Reply) -> List<(Int, Text)> {
@@ -180,5 +186,32 @@ test "a sheet can't get round a withdrawal that's older than school ids" {
     expect put_school_id(adviser(), jo, "21").status() == 200
     expect is_answer(send_sheet(adviser(), sheet), Report { held: ["21"] })
     expect consent_of(jo) == "withdrawn 2"
+  })
+}
+
+test "a slip that could put a student in print is refused, and changes nothing" {
+  with_server(() => {
+    (rivera, eli) = (adviser(), new_editor("Eli"))
+    expect set_book(rivera, 2, 2).status() == 200
+    for number in 0..=1 { expect start_spread(eli, number).status() == 200 }
+    whole = "school_id,name,consent | 1,Ann,yes | 2,Bo,yes | 3,Cy,yes"
+    expect send_sheet(rivera, whole).status() == 200
+    [ann, bo, cy] = found(eli) else panic("the roster should have three")
+    approve(eli, 1, [bo])
+    approve(eli, 2, [ann])
+
+    // A sheet has no students. The first is what curl's -d makes of one that has three.
+    for sheet in [
+      "school_id,name,consent1,Ann,yes2,Bo,no3,Cy,yes",
+      "school_id,name,consent",
+      "school_id,name | , | ",
+    ] {
+      for query in ["", "?dry_run=true", "?remove_missing=true"] {
+        expect is_bad_request(send_sheet(rivera, sheet, query), saying: "no students")
+        expect send_sheet(eli, sheet, query).status() == 403
+      }
+    }
+
+    expect found(eli) == [ann, bo, cy] and [ann, bo, cy].all(id => consent_of(id) == "granted 1")
   })
 }
