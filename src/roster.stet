@@ -3,7 +3,7 @@ import json { Json }
 import server/saved_state { Tx }
 import ./access
 import ./consent { consent_of, is_newly_withdrawn, reopens_only_for_withdrawals }
-import ./sheet { Row }
+import ./sheet { Row, Rows }
 import ./state { Consent, Name, SchoolId, State, Student }
 import ./students
 
@@ -33,7 +33,7 @@ pub data Report is Json {
 }
 
 // Gives the answer or the refusal that `load` would.
-pub fn dry_run(state: State, rows: [Row], remove_missing: Bool) -> Report {
+pub fn dry_run(state: State, rows: Rows, remove_missing: Bool) -> Report {
   report(state, make_plan(state, rows, remove_missing))
 }
 
@@ -137,7 +137,7 @@ proof fn spares_empty_pages(before: State, after: State, by: Str, at: Moment) {
   }
 }
 
-pub fn load(edit state: State, edit tx: Tx, rows: [Row], remove_missing: Bool) -> Report {
+pub fn load(edit state: State, edit tx: Tx, rows: Rows, remove_missing: Bool) -> Report {
   // A withdrawal is never replaced.
   claim if succeeds {
     every id: Text {

@@ -9,8 +9,11 @@ const max_students = 5_000
 // One student's cells, which haven't been checked yet. `line` is where the row starts.
 pub data Row { line: Int, school_id: Text, name: Text, consent: Text }
 
+// A load of nobody would look like success, and would take everyone for someone who has left.
+pub type Rows = List<Row> where not it.is_empty()
+
 // Fails with 400 if this isn't a sheet at all.
-pub fn read(bytes: [u8]) -> List<Row> {
+pub fn read(bytes: [u8]) -> Rows {
   text = bytes.utf8() else fail error.bad_request("The sheet isn't in UTF-8.")
   strict = csv.repair(text, ',', csv.Leniency { trim_around_quotes: true })
   var reader = csv.reader(strict, ',')
