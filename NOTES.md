@@ -5,9 +5,6 @@
   outranks the ticket. Someone who is tagged on a page, or on the printer's copy of one, stays and is
   in `not_listed`, and the rest of the load goes ahead. They count towards `roster_full`, and can
   still be short. A later load removes them once they're off those pages.
-- **Should a sheet with a header and no students be refused with `remove_missing`?** It isn't. It
-  removes everyone who may be removed, just as a sheet that was cut short removes those it lost. The
-  dry run lists them in `removed`.
 
 ## Rules that must always hold
 1. Only an adviser signs off on a page, releases a signature, records consent, or sets the budget
@@ -39,6 +36,7 @@
     nothing.
 16. A load removes nobody unless it's asked to, and never anyone who is in the sheet, has no school
     id, or whose consent is withdrawn.
+17. A load that's accepted has at least one student.
 
 ## Other rules
 The owner has decided these:
@@ -69,6 +67,7 @@ The owner has decided these:
   gets one entry for each of its students who is withdrawn.
 - A sheet's headings match in any ASCII letter case, so `consent` and `Consent` are a repeated column.
 - A sheet's "yes" counts for someone whose withdrawal it can't find.
+- A sheet with no students is refused as that, whatever is wrong with its headings.
 - `roster_full` goes by the roster's size after the load.
 - `POST /roster` refuses any query parameter but `dry_run` and `remove_missing`.
 

@@ -156,16 +156,16 @@ test "someone who has left stays while they're on a page, or on the printer's co
 
 test "a removal takes the whole history of consent, frees the school id, and is logged by id" {
   with_server(() => {
-    [ann, bo] = ["1", "2"].map(school_id => post_student("Kim", school_id).text_at("id"))
-      else panic("there are two")
+    [ann, bo, _] = ["1", "2", "3"].map(school_id => post_student("Kim", school_id).text_at("id"))
+      else panic("there are three")
     for (id, granted) in [(ann, false), (ann, true), (bo, true), (bo, false)] {
       expect put_consent(adviser(), id, granted, version: 1).status() == 200
     }
 
-    since = checkpoint()
-    expect send_sheet(adviser(), "school_id,name", trying).json_at("removed") == `["1"]`
+    (since, sheet) = (checkpoint(), "school_id,name | 3,Kim")
+    expect send_sheet(adviser(), sheet, trying).json_at("removed") == `["1"]`
     expect not since.was_logged("removed student")
-    expect_load("school_id,name", Report { removed: ["1"], not_listed: [bo] })
+    expect_load(sheet, Report { removed: ["1"], not_listed: [bo] })
     [line] = since.log_lines().filter(line => line.contains("removed student"))
       else panic("one removal should be logged")
     expect line.ends_with("removed student {ann}")
@@ -177,7 +177,7 @@ test "removals that are asked for unclearly don't happen" {
   with_server(() => {
     ann = post_student("Ann", "7").text_at("id")
     for rest in ["", "=", "=maybe", "=true&remove_missing=false", "=true&dry_run", "=true&x=1"] {
-      expect refusal(send_sheet(adviser(), "school_id,name", "?remove_missing{rest}"))
+      expect refusal(send_sheet(adviser(), "school_id,name | 8,Bo", "?remove_missing{rest}"))
         == "400 bad_request"
     }
 
@@ -188,10 +188,11 @@ test "removals that are asked for unclearly don't happen" {
 test "a retry of a load gets its first answer, and removes nobody who has joined since" {
   with_server(() => {
     (client, _) = (adviser().with_header("idempotency-key", "k"), post_student("Ann", "1"))
-    first = send_sheet(client, "school_id,name", removing)
+    (cy, sheet) = (post_student("Cy", "3").text_at("id"), "school_id,name | 3,Cy")
+    first = send_sheet(client, sheet, removing)
     bo = post_student("Bo", "2").text_at("id")
     expect first.json_at("removed") == `["1"]`
-    expect send_sheet(client, "school_id,name", removing).body == first.body and ids() == [bo]
+    expect send_sheet(client, sheet, removing).body == first.body and ids() == [cy, bo]
   })
 }
 
@@ -199,8 +200,9 @@ test "if a load races a withdrawal and a tag, whoever they reach first stays" {
   with_server(() => {
     editor = open_desk()
     (ann, bo) = (post_student("Ann", "1").text_at("id"), post_student("Bo", "2").text_at("id"))
+    cy = post_student("Cy", "3").text_at("id")
     [load, withdrawal, tag] = simulate(only: [], () => tasks.map_index(3, i => match i {
-      0 => send_sheet(adviser(), "school_id,name", removing)
+      0 => send_sheet(adviser(), "school_id,name | 3,Cy", removing)
       1 => put_consent(adviser(), ann, false)
       else => put_page(editor, 1, [bo], version: 0)
     })) else panic("there are three replies")
@@ -218,6 +220,6 @@ test "if a load races a withdrawal and a tag, whoever they reach first stays" {
       }
     }
 
-    expect load.body == json.encode(report) and ids() == report.not_listed
+    expect load.body == json.encode(report) and ids() == report.not_listed + [cy]
   })
 }

@@ -202,7 +202,7 @@ fn set_up_staff(name: Str) -> Customer {
   }
 
   // The second sheet leaves out the student that the first one adds.
-  for sheet in ["school_id,name | {visitor},Gus", "school_id,name"] {
+  for sheet in ["school_id,name | {visitor},Gus", "school_id,name | {student},Flo"] {
     expect send_sheet(adviser(), sheet, "?remove_missing=true").status() == 200
   }
 

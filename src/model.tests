@@ -157,6 +157,11 @@ fn Run.load(edit self, rows: [(Badge, Pupil, Bool?)], remove_missing: Bool) {
   @compare()
   reply = send_sheet(adviser(), sheet, query)
   expect reply.status() == planned.status() and reply.body == planned.body
+  if lines.is_empty() {
+    expect refusal(reply) == "400 bad_request"
+    return
+  }
+
   problems = @book.problems(lines)
   if not problems.is_empty() {
     expect refusal(reply) == "400 bad_sheet" and reply.json_at("problems") == json.encode(problems)
@@ -480,5 +485,6 @@ test "the server agrees with a plain model, when those who have left are still p
     :approve_all,
     :release(1),
     :load_and_remove([]),
+    :load_and_remove([(:upper, :cy, none)]),
   ])
 }

@@ -17,16 +17,24 @@ pub fn read(bytes: [u8]) -> Rows {
   text = bytes.utf8() else fail error.bad_request("The sheet isn't in UTF-8.")
   strict = csv.repair(text, ',', csv.Leniency { trim_around_quotes: true })
   var reader = csv.reader(strict, ',')
-  if not next_filled_row(edit reader) { fail error.bad_request("The sheet has no header.") }
-  width = reader.row.size
-  school_id = column(reader.row, "school_id")
-    else fail error.bad_request("The sheet has no school_id column.")
-  name = column(reader.row, "name") else fail error.bad_request("The sheet has no name column.")
-  consent = column(reader.row, "consent")
+  if not next_filled_row(edit reader) {
+    fail error.bad_request("The sheet has no header and no students.")
+  }
+
+  // This comes before the columns, since a sheet that has lost its line ends has odd headings too.
+  header = reader.row
+  if not next_filled_row(edit reader) {
+    fail error.bad_request("The sheet has no students. Check that it was sent with its line ends.")
+  }
+
+  school_id =
+    column(header, "school_id") else fail error.bad_request("The sheet has no school_id column.")
+  name = column(header, "name") else fail error.bad_request("The sheet has no name column.")
+  consent = column(header, "consent")
 
   var rows = List<Row>()
-  while next_filled_row(edit reader) {
-    if reader.row.size != width {
+  loop {
+    if reader.row.size != header.size {
       fail csv.ParseError { line: reader.line, kind: :wrong_cell_count }.error()
     }
 
@@ -37,9 +45,9 @@ pub fn read(bytes: [u8]) -> Rows {
       name: unicode.trim(reader.row[name]),
       consent: if consent is some(at) { unicode.trim(reader.row[at]) } else { "" },
     })
-  }
 
-  rows
+    if not next_filled_row(edit reader) { return rows }
+  }
 }
 
 // Returns false at the end of the sheet.

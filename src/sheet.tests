@@ -5,7 +5,16 @@ fn row(line: Int, school_id: Str, name: Str, consent: Str = "") -> Row {
 test "columns come in any order, and others are ignored even if they repeat" {
   expect read("x,consent,name,x,,school_id,\n1,No,Ann,2,3,007,4") == [row(2, "007", "Ann", "No")]
   expect read("name,school_id,consents\nAnn,7,no\n") == [row(2, "7", "Ann")]
-  expect read("school_id,name").is_empty()
+}
+
+fn is_refused(text: Str, saying: Str) -> Bool {
+  _ = read(text) catch e { return e.status == 400 and "{e}".contains(saying) }
+  false
+}
+
+test "a sheet with no students is refused as that, whatever its headings are" {
+  header = each("", "school_id,name", "school_id,name1,Ann2,Bo", "school_id,name,name", "consent?")
+  expect is_refused(header + each("", "\n", "\r\n, \r\n\"\",,\u{a0}"), saying: "no students")
 }
 
 test "headings match in any ASCII letter case" {
@@ -43,7 +52,7 @@ test "what isn't a sheet is refused" {
     "School ID,name\n7,Ann",
     "school_id;name\n7;Ann",
     "school_id,name, name\n7,Ann,Ann",
-    "school_id,name,school_id",
+    "school_id,name,school_id\n7,Ann,7",
     "school_id,name,consent,consent\n7,Ann,yes,no",
     "school_id,name,consent,Consent\n7,Ann,yes,no",
     "school_id,name,NAME\n7,Ann,Ann",
@@ -70,7 +79,13 @@ test "what a spreadsheet writes reads back" (cells: List<(Text, Text, Text)>) {
   var out = csv.Writer.for_programs(',')
   out.write_row(["name", "school_id", "consent", "grade"])
   for (name, school_id, consent) in cells { out.write_row([name, school_id, consent, "11"]) }
-  rows = read(out.take_text())
+  text = out.take_text()
+  if cells.is_empty() {
+    expect is_refused(text, saying: "no students")
+    return
+  }
+
+  rows = read(text)
   expect rows.size == cells.size
   for i, (name, school_id, consent) in cells {
     expect rows[i]
