@@ -213,5 +213,29 @@ test "a slip that could put a student in print is refused, and changes nothing" 
     }
 
     expect found(eli) == [ann, bo, cy] and [ann, bo, cy].all(id => consent_of(id) == "granted 1")
+
+    // Consent is under another heading.
+    for sheet in [
+      "school_id,name,Photo Consent | 2,Bo,no | 4,Eve,",
+      "school_id,name,consent? | 2,,no",
+      "\u{feff}\u{feff}consent,school_id,name | no,2,Bo",
+    ] {
+      for query in ["", "?dry_run=true"] {
+        expect is_bad_request(send_sheet(rivera, sheet, query), saying: "column `consent`")
+      }
+    }
+
+    expect found(eli) == [ann, bo, cy] and consent_of(bo) == "granted 1"
+
+    // Such a heading is ignored beside the real one, and so is one that doesn't mention consent.
+    expect is_answer(
+      send_sheet(rivera, "school_id,name,consent date,consent | 3,Cy,2027-01-05,no"),
+      Report { withdrawn: ["3"], not_listed: [ann, bo] },
+    )
+    expect is_answer(send_sheet(rivera, "school_id,name,permission | 1,Ann,no"), Report {
+      not_listed: [bo, cy],
+    })
+
+    expect consent_of(ann) == "granted 1"
   })
 }
