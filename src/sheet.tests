@@ -92,3 +92,47 @@ test "what a spreadsheet writes reads back" (cells: List<(Text, Text, Text)>) {
       == row(rows[i].line, unicode.trim(school_id), unicode.trim(name), unicode.trim(consent))
   }
 }
+
+// What may stand before or after a word in a heading.
+table Affix | text: Str  | is_blank: Bool {
+  nothing   | ""         | true
+  space     | " "        | true
+  no_break  | "\u{a0}"   | true
+  word      | " photo "  | false
+  letter    | "s"        | false
+  accent    | "é"        | false
+  comma     | ","        | false
+  new_line  | "\nform\n" | false
+  mark      | "\u{feff}" | false
+}
+
+// "consent" with each letter in either case, or else a word that has nothing to do with it.
+data Heading { before: Affix, capitals: [Bool; 7], after: Affix, is_about_consent: Bool }
+type Headings = List<Heading> where it.size <= 3
+
+fn Heading.text(self) -> Text {
+  var word = ""
+  for i, is_capital in @capitals {
+    word.push(if is_capital { "CONSENT"[i] } else { "consent"[i] })
+  }
+
+  "{@before.text}{if @is_about_consent { word } else { "permission" }}{@after.text}"
+}
+
+test "a sheet that says no under any heading about consent is never read without a no" (
+  headings: Headings,
+) {
+  var out = csv.Writer.for_programs(',')
+  out.write_row(["school_id", "name"] + headings.map(heading => heading.text()))
+  out.write_row(
+    ["2", "Bo"] + headings.map(heading => if heading.is_about_consent { "no" } else { "x" })
+  )
+  text = out.take_text()
+  about_consent = headings.filter(heading => heading.is_about_consent)
+  match about_consent.count(heading => heading.before.is_blank and heading.after.is_blank) {
+    0 if about_consent.is_empty() => expect read(text).map(row => row.consent) == [""]
+    0 => expect is_refused(text, saying: "column `consent`")
+    1 => expect read(text).map(row => row.consent) == ["no"]
+    else => expect is_refused(text, saying: "repeats")
+  }
+}
