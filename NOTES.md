@@ -36,7 +36,8 @@
     nothing.
 16. A load removes nobody unless it's asked to, and never anyone who is in the sheet, has no school
     id, or whose consent is withdrawn.
-17. A load that's accepted has at least one student.
+17. A load that's accepted has at least one student, and never passes over a heading with "consent"
+    in it unless it has a `consent` column.
 
 ## Other rules
 The owner has decided these:

@@ -30,7 +30,7 @@ pub fn read(bytes: [u8]) -> Rows {
   school_id =
     column(header, "school_id") else fail error.bad_request("The sheet has no school_id column.")
   name = column(header, "name") else fail error.bad_request("The sheet has no name column.")
-  consent = column(header, "consent")
+  consent = consent_column(header)
 
   var rows = List<Row>()
   loop {
@@ -65,6 +65,18 @@ fn column(header: [Text], name: Str) -> Int? {
   }
 
   header.find_where(cell => is_heading(cell, name))
+}
+
+// A sheet needn't have one, but a "no" under a heading such as "photo consent" mustn't be lost.
+fn consent_column(header: [Text]) -> Int? {
+  found = column(header, "consent")
+  if found is none and header.any(cell => cell.lower_ascii().contains("consent")) {
+    fail error.bad_request(
+      "The sheet seems to have consent under another heading. Head the column `consent`."
+    )
+  }
+
+  found
 }
 
 fn is_heading(cell: Str, name: Str) -> Bool { unicode.trim(cell).equals_no_case_ascii(name) }

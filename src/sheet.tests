@@ -4,7 +4,7 @@ fn row(line: Int, school_id: Str, name: Str, consent: Str = "") -> Row {
 
 test "columns come in any order, and others are ignored even if they repeat" {
   expect read("x,consent,name,x,,school_id,\n1,No,Ann,2,3,007,4") == [row(2, "007", "Ann", "No")]
-  expect read("name,school_id,consents\nAnn,7,no\n") == [row(2, "7", "Ann")]
+  expect read("name,school_id,permission\nAnn,7,no\n") == [row(2, "7", "Ann")]
 }
 
 fn is_refused(text: Str, saying: Str) -> Bool {
@@ -48,6 +48,7 @@ test "what isn't a sheet is refused" {
     "",
     ",\n",
     "school_id,consent\n7,no",
+    "name,school_id,consents\nAnn,7,no\n",
     "name\nAnn",
     "School ID,name\n7,Ann",
     "school_id;name\n7;Ann",
