@@ -237,5 +237,38 @@ test "a slip that could put a student in print is refused, and changes nothing" 
     })
 
     expect consent_of(ann) == "granted 1"
+
+    // A name that was added by hand has a space at its end.
+    di = new_student("Di Fox ")
+    expect put_consent(rivera, di, false).status() == 200
+    di_sheet = "school_id,name,consent | 13,Di Fox ,yes"
+    for sheet in [di_sheet, "school_id,name,consent | 13,Di Fox,no"] {
+      for query in ["", "?dry_run=true"] {
+        expect problems(send_sheet(rivera, sheet, query)) == [(2, "possible_duplicate")]
+      }
+    }
+
+    expect found(eli).size == 4 and student(di).text_at("name") == "Di Fox "
+    expect put_school_id(rivera, di, "13").status() == 200
+    expect is_answer(send_sheet(rivera, di_sheet), Report {
+      renamed: ["13"],
+      held: ["13"],
+      not_listed: [ann, bo, cy],
+    })
+
+    // Other spaces are ignored too, in a name that's already saved, but letter case isn't.
+    gus = new_student("\tGus\u{a0}")
+    expect put_consent(rivera, gus, true).status() == 200
+    kill()
+    start([])
+    expect problems(send_sheet(rivera, "school_id,name,consent | 14,Gus,no"))
+      == [(2, "possible_duplicate")]
+    expect is_answer(send_sheet(rivera, "school_id,name,consent | 14,gus,no"), Report {
+      added: ["14"],
+      withdrawn: ["14"],
+      not_listed: [ann, bo, cy, di, gus],
+    })
+
+    expect consent_of(gus) == "granted 1"
   })
 }
