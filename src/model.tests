@@ -31,6 +31,12 @@ table Badge | school_id: Str {
   nine      | "9"
 }
 
+table Padding | before: Str | after: Str {
+  bare        | ""          | ""
+  space       | ""          | " "
+  others      | "\t"        | "\u{a0}"
+}
+
 table Shape    | budget: Int | size: Int {
   three_of_two | 6           | 2
   two_of_three | 6           | 3
@@ -52,7 +58,7 @@ type Step =
   | rework(Signature, Cast)        // Reopens that signature's first page, and gives it other tags.
   | consent(Pupil, Bool, Offset?)  // with a version that's this far from the pupil's own, or none
   | own_minimum(Pupil, Small?)
-  | rename(Pupil, Pupil)  // to another's name, so that names tie
+  | rename(Pupil, Pupil, Padding)  // to another's name, so that names tie
   | give_badge(Pupil, Badge)
   | load(Rows)
   | load_and_remove(Rows)
@@ -221,10 +227,10 @@ fn Run.take_step(edit self, step: Step) {
 
       expect_outcome(reply, @book.change_member(id, member => { member.own_minimum = minimum }))
     }
-    :rename(pupil, other) => {
-      id = @id(pupil)
-      reply = adviser().put("/students/{id}/name", json.object().put("name", other.name).finish())
-      expect_outcome(reply, @book.change_member(id, member => { member.name = other.name }))
+    :rename(pupil, other, padding) => {
+      (id, name) = (@id(pupil), "{padding.before}{other.name}{padding.after}")
+      reply = adviser().put("/students/{id}/name", json.object().put("name", name).finish())
+      expect_outcome(reply, @book.change_member(id, member => { member.name = name }))
     }
     :give_badge(pupil, badge) => {
       id = @id(pupil)
@@ -487,4 +493,15 @@ test "the server agrees with a plain model, when those who have left are still p
     :load_and_remove([]),
     :load_and_remove([(:upper, :cy, none)]),
   ])
+}
+
+test "the server agrees with a plain model, when a name has spaces around it" {
+  check_steps(
+    :two_of_two,
+    [],
+    [
+      :rename(each(Pupil.ann, :di), :cy, each(Padding.all)),
+      :load([(each(Badge.seven, :nine), :cy, false)]),
+    ],
+  )
 }

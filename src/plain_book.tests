@@ -1,6 +1,7 @@
 // A plain model of SPEC.md and NOTES.md, which uses none of the server's code. Each change returns
 // all the reasons to refuse it, since the spec doesn't rank them, and is made if there are none.
 import json { Json }
+import unicode
 
 pub type Stage = empty | draft | finished | signed_off | released
 pub type Consent = pending | granted | withdrawn
@@ -299,7 +300,8 @@ fn Book.find_school_id(self, school_id: Text) -> Int? {
 pub fn Book.problems(self, lines: [Line]) -> List<Problem> {
   var problems = List<Problem>()
   for i, line in lines {
-    has_namesake = @roster.any(member => member.school_id is none and member.name == line.name)
+    has_namesake =
+      @roster.any(member => member.school_id is none and unicode.trim(member.name) == line.name)
     if lines[..i].any(earlier => earlier.school_id == line.school_id) {
       problems.push(Problem { line: i + 2, code: "repeated" })
     } else if has_namesake and @find_school_id(line.school_id) is none {

@@ -1,5 +1,6 @@
 // Loading the roster and consent from the school office's sheet.
 import json { Json }
+import unicode
 import server/saved_state { Tx }
 import ./access
 import ./consent { consent_of, is_newly_withdrawn, reopens_only_for_withdrawals }
@@ -54,6 +55,15 @@ spec fn is_leaver(state: State, rows: [Row], id: Str) -> Bool {
     and every page: Int {
       not state.shows(page, id) and not state.superseded_shows(page, id)
     }
+}
+
+// Whether a student who has no school id goes by this name, apart from any spaces around either.
+spec fn has_unmatched_namesake(state: State, name: Str) -> Bool {
+  any id: Text {
+    state.students.row(id) is some(student)
+      and student.school_id is none
+      and unicode.trim(student.name) == unicode.trim(name)
+  }
 }
 
 // Each student's consent has changed at most once, with a true record.
@@ -148,6 +158,15 @@ pub fn load(edit state: State, edit tx: Tx, rows: Rows, remove_missing: Bool) ->
   claim if succeeds {
     every id: Text {
       is_removed(old state, state, id) == (remove_missing and is_leaver(old state, rows, id))
+    }
+  }
+
+  // Nobody gets a second record just because their first has no school id.
+  claim if succeeds {
+    every id: Text {
+      if (old state).students.row(id) is none and state.students.row(id) is some(added) {
+        not has_unmatched_namesake(old state, added.name)
+      }
     }
   }
 
