@@ -38,6 +38,8 @@
     id, or whose consent is withdrawn.
 17. A load that's accepted has at least one student, and never passes over a heading with "consent"
     in it unless it has a `consent` column.
+18. A load never adds a student whose name, apart from spaces around it, is that of a student who
+    has no school id.
 
 ## Other rules
 The owner has decided these:

@@ -311,10 +311,11 @@ fn find_leavers(state: State, rows: [Row]) -> List<Text> {
 }
 
 fn check_rows(state: State, rows: [Row]) -> List<Listing> {
-  // A second record for one of these students could get round their withdrawal.
+  // A second record for one of these students could get round their withdrawal. Their names are
+  // saved as they were given, with any spaces around them.
   var unmatched_names = Set<Text>()
   for student in state.students.all().values() {
-    if student.school_id is none { unmatched_names.add(student.name) }
+    if student.school_id is none { unmatched_names.add(unicode.trim(student.name)) }
   }
 
   var listings = List<Listing>(), problems = List<Problem>(), seen = Set<Text>()
@@ -345,7 +346,7 @@ fn check_row(state: State, row: Row, seen: Set<Text>, unmatched_names: Set<Text>
   }
 
   if seen.has(school_id) { return :bad(:repeated) }
-  if state.holder_of(school_id) is none and unmatched_names.has(name) {
+  if state.holder_of(school_id) is none and unmatched_names.has(unicode.trim(name)) {
     return :bad(:possible_duplicate)
   }
 
