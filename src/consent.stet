@@ -6,7 +6,7 @@ import ./history
 import ./state { Consent, Recorded, State }
 
 // Nobody else's row has changed, and nor has this student's name, school id or minimum.
-spec fn changes_only_consent(before: State, after: State, id: Str) -> Bool {
+pub spec fn changes_only_consent(before: State, after: State, id: Str) -> Bool {
   after.students.differs_only_at(before.students, id)
     and after.students.row(id)?.name == before.students.row(id)?.name
     and after.students.row(id)?.school_id == before.students.row(id)?.school_id

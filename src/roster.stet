@@ -3,7 +3,9 @@ import json { Json }
 import unicode
 import server/saved_state { Tx }
 import ./access
-import ./consent { consent_of, is_newly_withdrawn, reopens_only_for_withdrawals }
+import ./consent {
+  changes_only_consent, consent_of, is_newly_withdrawn, reopens_only_for_withdrawals,
+}
 import ./sheet { Row, Rows }
 import ./state { Consent, Name, SchoolId, State, Student }
 import ./students
@@ -63,6 +65,31 @@ spec fn has_unmatched_namesake(state: State, name: Str) -> Bool {
     state.students.row(id) is some(student)
       and student.school_id is none
       and unicode.trim(student.name) == unicode.trim(name)
+  }
+}
+
+// Nobody's school id has changed, and each new student has the name and school id of a listing
+// that matched nobody.
+spec fn adds_only_listed(before: State, after: State, listings: [Listing]) -> Bool {
+  every id: Text {
+    if before.students.row(id) is some(earlier) {
+      after.students.row(id) is some(student) and student.school_id == earlier.school_id
+    } else if after.students.row(id) is some(added) {
+      any listing in listings {
+        added.name == listing.name
+          and added.school_id == listing.school_id
+          and every other: Text { not before.has_school_id(other, listing.school_id) }
+      }
+    }
+  }
+}
+
+// Each listing is from one of the rows, and either finds its student or has no such namesake.
+spec fn has_no_duplicates(state: State, rows: [Row], listings: [Listing]) -> Bool {
+  every listing in listings {
+    (any row in rows { row.school_id == listing.school_id })
+      and ((any id: Text { state.has_school_id(id, listing.school_id) })
+        or not has_unmatched_namesake(state, listing.name))
   }
 }
 
@@ -236,6 +263,7 @@ fn remove_leavers(edit state: State, edit tx: Tx, leavers: [Text]) {
 
 fn load_listings(edit state: State, edit tx: Tx, listings: [Listing]) {
   claim if succeeds { removes_nobody(old state, state) }
+  claim if succeeds { adds_only_listed(old state, state, listings) }
   claim if succeeds { decides_once(old state, state, tx.user_id, tx.now) }
   claim if succeeds { keeps_replaced_decisions(old state, state) }
   claim if succeeds {
@@ -249,6 +277,7 @@ fn load_listings(edit state: State, edit tx: Tx, listings: [Listing]) {
     // The rows so far keep to all that's claimed of the whole sheet.
     invariant if (old state).has_distinct_school_ids() { state.has_distinct_school_ids() }
     invariant removes_nobody(old state, state)
+    invariant adds_only_listed(old state, state, listings)
     invariant decides_once(old state, state, tx.user_id, tx.now)
     invariant keeps_replaced_decisions(old state, state)
     invariant reopens_only_for_withdrawals(old state, state, tx.user_id, tx.now)
@@ -271,6 +300,7 @@ fn load_listings(edit state: State, edit tx: Tx, listings: [Listing]) {
 
 // Refuses the sheet unless all of it can be loaded.
 fn make_plan(state: State, rows: [Row], remove_missing: Bool) -> Plan {
+  claim if succeeds { has_no_duplicates(state, rows, result.listings) }
   claim if succeeds {
     every id: Text {
       result.leavers.has(id) == (remove_missing and is_leaver(state, rows, id))
@@ -311,15 +341,13 @@ fn find_leavers(state: State, rows: [Row]) -> List<Text> {
 }
 
 fn check_rows(state: State, rows: [Row]) -> List<Listing> {
-  // A second record for one of these students could get round their withdrawal. Their names are
-  // saved as they were given, with any spaces around them.
-  var unmatched_names = Set<Text>()
-  for student in state.students.all().values() {
-    if student.school_id is none { unmatched_names.add(unicode.trim(student.name)) }
-  }
+  claim if succeeds { has_no_duplicates(state, rows, result) }
 
+  unmatched_names = names_without_school_id(state)
   var listings = List<Listing>(), problems = List<Problem>(), seen = Set<Text>()
   for row in rows {
+    invariant has_no_duplicates(state, rows, listings)
+
     match check_row(state, row, seen, unmatched_names) {
       :good(listing) => listings.push(listing)
       :bad(code) => problems.push(Problem { line: row.line, code })
@@ -330,6 +358,23 @@ fn check_rows(state: State, rows: [Row]) -> List<Listing> {
 
   if not problems.is_empty() { fail BadSheet { problems } }
   listings
+}
+
+// A second record for one of these students could get round their withdrawal. Their names are
+// saved as they were given, with any spaces around them.
+fn names_without_school_id(state: State) -> Set<Text> {
+  claim every id: Text {
+    if state.students.row(id) is some(student) and student.school_id is none {
+      result.has(unicode.trim(student.name))
+    }
+  }
+
+  var names = Set<Text>()
+  for student in state.students.all().values() {
+    if student.school_id is none { names.add(unicode.trim(student.name)) }
+  }
+
+  names
 }
 
 type Verdict = good(Listing) | bad(Fault)
@@ -431,6 +476,8 @@ fn decide(edit state: State, edit tx: Tx, id: Str, granted: Bool) {
   claim every other: Text {
     if other != id { consent_of(state, other) == consent_of(old state, other) }
   }
+
+  claim changes_only_consent(old state, state, id)
 
   if granted {
     consent.grant(edit state, tx, id, seen: none)
