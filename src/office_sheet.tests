@@ -270,5 +270,21 @@ test "a slip that could put a student in print is refused, and changes nothing" 
     })
 
     expect consent_of(gus) == "granted 1"
+
+    // Only a load has a dry run.
+    release = "/signatures/1/release?dry_run=true"
+    for reply in [
+      rivera.post(release, ""),
+      rivera.delete("/students/{cy}?dry_run=true"),
+      rivera.put("/students/{bo}/consent?dry_run=true", `{"granted":false}`),
+      eli.post("/pages/1/clear?x", `{"version":3}`),
+    ] {
+      expect is_bad_request(reply, saying: "query")
+    }
+
+    expect eli.post(release, "").status() == 403
+    expect found(eli).size == 6 and consent_of(bo) == "granted 1"
+    expect status_of(1) == "signed_off 3" and status_of(2) == "signed_off 3"
+    expect eli.get("/students?x=1").status() == 200 and send_release(rivera, 1).status() == 200
   })
 }
