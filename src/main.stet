@@ -12,10 +12,16 @@ import ./access
 import ./book_routes
 import ./editor_routes
 import ./page_routes
+import ./query
 import ./roster_routes
 import ./signature_routes
 import ./state { database }
 import ./student_routes
+
+// No request saves anything until its query is known to have only what its route takes.
+claim before saved_state.Database.write(_, request, _, _) inside http.run_route {
+  query.has_only(request, _) returned true
+}
 
 fn add_routes(edit router: http.Router<Text>) {
   book_routes.add_routes(edit router)

@@ -2,10 +2,10 @@
 import error
 import json { Json }
 import system
-import url
 import server/http { Request, Response }
 import server/verbs { Verbs }
 import ./access { Adviser }
+import ./query
 import ./roster { BadSheet, Problem }
 import ./sheet
 import ./state { database }
@@ -28,8 +28,7 @@ data Mode is http.Query { dry_run: Bool = false, remove_missing: Bool = false }
 
 // `Mode` ignores other names, so a misspelt dry run would really load the sheet.
 fn check_query_names(request: Request) {
-  (_, query) = request.target().cut('?')
-  if url.parse_query(query else "").any(param => param.name is not "dry_run" | "remove_missing") {
+  if not query.has_only(request, ["dry_run", "remove_missing"]) {
     fail error.bad_request("The only query parameters are dry_run and remove_missing.")
   }
 }
