@@ -24,8 +24,8 @@
    consent can always be withdrawn.
 9. A student's recalled pages are those that showed them when they were last released. No edit to
    a recalled page changes that.
-10. A withdrawal is only ever replaced by a grant that names it, and no `version` ever gets a
-    withdrawal refused.
+10. A withdrawal is only ever replaced by a grant that names it, and no `version` in its body ever
+    gets a withdrawal refused.
 11. While a student is on the roster, every change to their consent is in their history, which is
     never rewritten and whose newest entry is their consent now.
 12. A signoff's entry shows exactly what was signed off, for good.
@@ -40,6 +40,7 @@
     in it unless it has a `consent` column.
 18. A load never adds a student whose name, apart from spaces around it, is that of a student who
     has no school id.
+19. A write whose query has a parameter that it doesn't take changes nothing.
 
 ## Other rules
 The owner has decided these:
@@ -72,7 +73,6 @@ The owner has decided these:
 - A sheet's "yes" counts for someone whose withdrawal it can't find.
 - A sheet with no students is refused as that, whatever is wrong with its headings.
 - `roster_full` goes by the roster's size after the load.
-- `POST /roster` refuses any query parameter but `dry_run` and `remove_missing`.
 
 The rest are the builder's:
 - A new book has a budget of 0, so nothing can be laid out until an adviser sets one.
@@ -91,6 +91,8 @@ The rest are the builder's:
 - A school id can be changed, but not taken away.
 - A sheet's header is its first row that isn't empty. A row is empty only if the columns that we
   ignore are too, and then it may have any number of cells. Tabs and no-break spaces count as spaces.
+- A `?` with nothing after it isn't a query parameter. A write that takes none refuses one before it
+  looks at the values in its path or at its body, so that's a 400 even where it would be a 404.
 - A sheet is read as CSV whatever its `Content-Type` says.
 - A row is `repeated` even if the earlier row with its school id is bad too.
 - A load logs each `yes` and `no` that isn't held, even one that changes nothing, as the consent route

@@ -7,6 +7,7 @@ import ./access { Adviser }
 import ./binding { Binding, PageBudget, SignatureSize }
 import ./book
 import ./page_routes { page_summary, PageSummary }
+import ./query { NoQuery }
 import ./state { database, Minimum, Name, Spread, State }
 
 pub fn add_routes(edit router: http.Router<Text>) {
@@ -28,7 +29,7 @@ fn show_settings(_: SignedIn<Text>, request: Request) -> Settings {
   })
 }
 
-fn put_settings(adviser: Adviser, request: Request, settings: Settings) -> Response {
+fn put_settings(adviser: Adviser, _: NoQuery, request: Request, settings: Settings) -> Response {
   Settings { page_budget, signature_size, minimum } = settings
   if page_budget % signature_size != 0 {
     fail error.bad_request(
@@ -76,6 +77,7 @@ data SpreadDetails is Json { title: Name }
 
 fn put_spread(
   caller: SignedIn<Text>,
+  _: NoQuery,
   request: Request,
   number: Int,
   details: SpreadDetails,
@@ -86,7 +88,7 @@ fn put_spread(
   })
 }
 
-fn remove_spread(caller: SignedIn<Text>, request: Request, number: Int) -> Response {
+fn remove_spread(caller: SignedIn<Text>, _: NoQuery, request: Request, number: Int) -> Response {
   database.write(request, caller, (state, _) => {
     book.remove_spread(edit state, number)
     http.empty(204)

@@ -6,6 +6,7 @@ import server/auth
 import server/http { Created, Reply, Request, Response }
 import server/verbs { Verbs }
 import ./access { Adviser }
+import ./query { NoQuery }
 import ./state { database, Editor, Name }
 
 const max_editors = 1_000
@@ -28,7 +29,7 @@ fn list(_: Adviser, request: Request) -> EditorList {
 data NewEditor is Json { name: Name }
 
 // This reply is the only one that shows the token, since just its hash is saved.
-fn add(adviser: Adviser, request: Request, new: NewEditor) -> Response {
+fn add(adviser: Adviser, _: NoQuery, request: Request, new: NewEditor) -> Response {
   token = auth.new_token()
   database.write(request, adviser, (state, tx) => {
     access.check_adviser(tx)
@@ -42,7 +43,7 @@ fn add(adviser: Adviser, request: Request, new: NewEditor) -> Response {
   })
 }
 
-fn remove(adviser: Adviser, request: Request, id: Str) -> Response {
+fn remove(adviser: Adviser, _: NoQuery, request: Request, id: Str) -> Response {
   database.write(request, adviser, (state, tx) => {
     access.check_adviser(tx)
     _ = error.found(state.editors.get(id))

@@ -6,6 +6,7 @@ import server/http { Request, Response, SignedIn }
 import server/verbs { Verbs }
 import ./access { Adviser }
 import ./pages
+import ./query { NoQuery }
 import ./state {
   Action, Author, Consent, Content, database, Entry, Layout, Note, Stage, State, Status, Tags,
 }
@@ -106,7 +107,13 @@ fn show_history(_: SignedIn<Text>, request: Request, number: Int, cursor: Cursor
 // `students` has no default, so that leaving it out can't remove a page's tags.
 data NewLayout is Json { version: Int, content: Content, students: Tags }
 
-fn lay_out(caller: SignedIn<Text>, request: Request, number: Int, new: NewLayout) -> Response {
+fn lay_out(
+  caller: SignedIn<Text>,
+  _: NoQuery,
+  request: Request,
+  number: Int,
+  new: NewLayout,
+) -> Response {
   layout = Layout { content: new.content, students: Set.of(new.students).keys() }
   database.write(request, caller, (state, tx) => {
     pages.lay_out(edit state, tx, number, new.version, layout)
@@ -116,14 +123,26 @@ fn lay_out(caller: SignedIn<Text>, request: Request, number: Int, new: NewLayout
 
 data Seen is Json { version: Int }
 
-fn clear(caller: SignedIn<Text>, request: Request, number: Int, seen: Seen) -> Response {
+fn clear(
+  caller: SignedIn<Text>,
+  _: NoQuery,
+  request: Request,
+  number: Int,
+  seen: Seen,
+) -> Response {
   database.write(request, caller, (state, tx) => {
     pages.clear(edit state, tx, number, seen.version)
     http.json_of(200, page_view(state, number))
   })
 }
 
-fn finish(caller: SignedIn<Text>, request: Request, number: Int, seen: Seen) -> Response {
+fn finish(
+  caller: SignedIn<Text>,
+  _: NoQuery,
+  request: Request,
+  number: Int,
+  seen: Seen,
+) -> Response {
   database.write(request, caller, (state, tx) => {
     pages.finish(edit state, tx, number, seen.version)
     http.json_of(200, page_view(state, number))
@@ -132,14 +151,20 @@ fn finish(caller: SignedIn<Text>, request: Request, number: Int, seen: Seen) -> 
 
 data Review is Json { version: Int, note: Note? = none }
 
-fn sign_off(adviser: Adviser, request: Request, number: Int, review: Review) -> Response {
+fn sign_off(
+  adviser: Adviser,
+  _: NoQuery,
+  request: Request,
+  number: Int,
+  review: Review,
+) -> Response {
   database.write(request, adviser, (state, tx) => {
     pages.sign_off(edit state, tx, number, review.version, review.note)
     http.json_of(200, page_view(state, number))
   })
 }
 
-fn reopen(adviser: Adviser, request: Request, number: Int, review: Review) -> Response {
+fn reopen(adviser: Adviser, _: NoQuery, request: Request, number: Int, review: Review) -> Response {
   database.write(request, adviser, (state, tx) => {
     pages.reopen(edit state, tx, number, review.version, review.note)
     tx.log_after_commit("reopened page {number}")

@@ -6,6 +6,7 @@ import server/verbs { Verbs }
 import ./access { Adviser }
 import ./coverage { Shortfall }
 import ./page_routes { page_summary, PageSummary }
+import ./query { NoQuery }
 import ./signatures { Blocked }
 import ./state { database, Stage, State }
 
@@ -58,7 +59,7 @@ fn refusal_body(blocked: Blocked) -> Text {
   json.encode(Refusal { pages_not_signed_off: blocked.pages_not_signed_off, short: blocked.short })
 }
 
-fn release(adviser: Adviser, request: Request, number: Int) -> Response {
+fn release(adviser: Adviser, _: NoQuery, request: Request, number: Int) -> Response {
   database.write(request, adviser, (state, tx) => {
     signatures.release(edit state, tx, number) catch Blocked(blocked) {
       return http.json(409, refusal_body(blocked))

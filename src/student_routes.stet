@@ -7,6 +7,7 @@ import ./access { Adviser }
 import ./consent
 import ./coverage { Shortfall }
 import ./page_routes { Cursor, entries_per_reply }
+import ./query { NoQuery }
 import ./state {
   Author, Consent, Decision, database, Minimum, Name, Recorded, SchoolId, State, Student,
 }
@@ -125,7 +126,7 @@ fn show_consent_history(
 
 data NewStudent is Json { name: Name, school_id: SchoolId? = none }
 
-fn add(adviser: Adviser, request: Request, new: NewStudent) -> Response {
+fn add(adviser: Adviser, _: NoQuery, request: Request, new: NewStudent) -> Response {
   database.write(request, adviser, (state, tx) => {
     id = students.add(edit state, edit tx, Student { name: new.name, school_id: new.school_id })
     Created(student_view(state, id)).respond()
@@ -134,7 +135,7 @@ fn add(adviser: Adviser, request: Request, new: NewStudent) -> Response {
 
 data Named is Json { name: Name }
 
-fn rename(adviser: Adviser, request: Request, id: Str, named: Named) -> Response {
+fn rename(adviser: Adviser, _: NoQuery, request: Request, id: Str, named: Named) -> Response {
   database.write(request, adviser, (state, tx) => {
     students.rename(edit state, tx, id, named.name)
     http.json_of(200, student_view(state, id))
@@ -143,7 +144,13 @@ fn rename(adviser: Adviser, request: Request, id: Str, named: Named) -> Response
 
 data NewSchoolId is Json { school_id: SchoolId }
 
-fn set_school_id(adviser: Adviser, request: Request, id: Str, new: NewSchoolId) -> Response {
+fn set_school_id(
+  adviser: Adviser,
+  _: NoQuery,
+  request: Request,
+  id: Str,
+  new: NewSchoolId,
+) -> Response {
   database.write(request, adviser, (state, tx) => {
     students.set_school_id(edit state, tx, id, new.school_id)
     http.json_of(200, student_view(state, id))
@@ -160,7 +167,13 @@ fn NewDecision.seen_version(self) -> Int? {
   error.check_field("version", json.try_decode<Int>(text), "must be a whole number")
 }
 
-fn set_consent(adviser: Adviser, request: Request, id: Str, decision: NewDecision) -> Response {
+fn set_consent(
+  adviser: Adviser,
+  _: NoQuery,
+  request: Request,
+  id: Str,
+  decision: NewDecision,
+) -> Response {
   seen = if decision.granted { decision.seen_version() } else { none }
   database.write(request, adviser, (state, tx) => {
     if decision.granted {
@@ -176,21 +189,27 @@ fn set_consent(adviser: Adviser, request: Request, id: Str, decision: NewDecisio
 
 data OwnMinimum is Json { minimum: Minimum }
 
-fn set_minimum(adviser: Adviser, request: Request, id: Str, own: OwnMinimum) -> Response {
+fn set_minimum(
+  adviser: Adviser,
+  _: NoQuery,
+  request: Request,
+  id: Str,
+  own: OwnMinimum,
+) -> Response {
   database.write(request, adviser, (state, tx) => {
     students.set_minimum(edit state, tx, id, own.minimum)
     http.json_of(200, student_view(state, id))
   })
 }
 
-fn clear_minimum(adviser: Adviser, request: Request, id: Str) -> Response {
+fn clear_minimum(adviser: Adviser, _: NoQuery, request: Request, id: Str) -> Response {
   database.write(request, adviser, (state, tx) => {
     students.set_minimum(edit state, tx, id, none)
     http.json_of(200, student_view(state, id))
   })
 }
 
-fn remove(adviser: Adviser, request: Request, id: Str) -> Response {
+fn remove(adviser: Adviser, _: NoQuery, request: Request, id: Str) -> Response {
   database.write(request, adviser, (state, tx) => {
     students.remove(edit state, tx, id)
     students.log_removal(edit tx, id)
