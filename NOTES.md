@@ -1,10 +1,7 @@
 # Notes
 
 ## Open questions about the spec
-- **Should a load remove a student who has left, but is still pictured?** It doesn't, since rule 8
-  outranks the ticket. Someone who is tagged on a page, or on the printer's copy of one, stays and is
-  in `not_listed`, and the rest of the load goes ahead. They count towards `roster_full`, and can
-  still be short. A later load removes them once they're off those pages.
+None.
 
 ## Rules that must always hold
 1. Only an adviser signs off on a page, releases a signature, records consent, or sets the budget
@@ -63,8 +60,8 @@ The owner has decided these:
   Sending that entry's `content` and `students` back is an ordinary edit.
 - In data from before consent had a history, a student's recorded decision is their version 1 and
   their only entry. Signoffs from that time have no `content` or `students`.
-- A withdrawal's `version` is ignored, whatever it is. A grant whose `version` isn't a whole number
-  gets 400.
+- The `version` in a withdrawal's body is ignored, whatever it is. A grant whose `version` isn't a
+  whole number gets 400.
 - `consent_version` is in the roster and in each reply about one student, but not in a page's
   `students` or in a list of who is `short`.
 - Each decision in a sheet has the effect that it would have alone, in the sheet's order. So a page
@@ -72,6 +69,8 @@ The owner has decided these:
 - A sheet's headings match in any ASCII letter case, so `consent` and `Consent` are a repeated column.
 - A sheet's "yes" counts for someone whose withdrawal it can't find.
 - A sheet with no students is refused as that, whatever is wrong with its headings.
+- A load doesn't remove a student who has left, but is tagged on a page or on the printer's copy of
+  one. They're in `not_listed`, and count towards `roster_full`.
 - `roster_full` goes by the roster's size after the load.
 
 The rest are the builder's:

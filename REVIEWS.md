@@ -1,5 +1,8 @@
 # Reviews
 
+The owner has since answered the questions in both of these, and the bug is fixed. README.md and
+NOTES.md say what holds today.
+
 ## 2027-01-06, of 6149835
 One narrow bug was found. Everything below was seen in the built server. In a sheet, ` | ` stands for
 the end of a line.
