@@ -1,5 +1,8 @@
-import server/scenarios
-import ./desk { adviser, new_editor, start_spread, refusal, set_book, with_server }
+import server/scenarios { kill, start }
+import ./desk {
+  adviser, load_students, new_editor, open_small_desk, page_status, refusal, release_small_book,
+  set_book, start_spread, with_server,
+}
 
 with scenarios
 
@@ -33,6 +36,24 @@ test "spreads stay within the budget" {
     expect set_book(adviser(), 4, 4).status() == 200
     expect editor.get("/spreads/2").json_at("signatures") == "[1]"
     expect editor.get("/spreads").int_at("spreads.size") == 1
+  })
+}
+
+test "a released spread takes a new title, which is kept and recalls nothing" {
+  with_server(() => {
+    editor = open_small_desk()
+    [ann, bo] = load_students("1,Ann,yes | 2,Bo,yes") else panic("there are two")
+    release_small_book(editor, [ann], [bo])
+    expect editor.put("/spreads/1", `{"title":"Sports"}`).status() == 200
+    kill()
+    start([])
+
+    spreads = adviser().get("/spreads")
+    expect [0, 1].map(i => spreads.text_at("spreads.{i}.title")) == ["Clubs", "Sports"]
+    for page in 1..=2 {
+      expect page_status(page) == "released 4"
+      expect adviser().get("/pages/{page}").json_at("needs_recall") == "false"
+    }
   })
 }
 

@@ -1,7 +1,8 @@
 // Helpers for the tests that run the real server on a simulated network, disk and clock.
-import json
+import json { Json }
 import server/scenarios { Reply, TestClient, as_user }
 import ./main
+import ./plain_book { Report }
 
 const advisers_setting =
   "ADVISER_TOKENS=rivera:a-long-token-for-rivera,okafor:a-long-token-for-okafor"
@@ -51,6 +52,14 @@ pub fn open_desk() -> TestClient {
   editor
 }
 
+// The same for a book of one signature of two pages.
+pub fn open_small_desk(minimum: Int = 0) -> TestClient {
+  editor = new_editor("Eli")
+  expect set_book(adviser(), 2, 2, minimum).status() == 200
+  for number in 0..=1 { expect start_spread(editor, number).status() == 200 }
+  editor
+}
+
 // Returns the student's id.
 pub fn new_student(name: Str) -> Text { adviser().post("/students", named(name)).text_at("id") }
 
@@ -60,6 +69,23 @@ pub fn post_student(name: Str, school_id: Str) -> Reply {
 
 pub fn put_school_id(client: TestClient, student: Str, school_id: Str) -> Reply {
   client.put("/students/{student}/school_id", json.object().put("school_id", school_id).finish())
+}
+
+data Listed is Json { id: Text, name: Text }
+
+fn listed(client: TestClient, query: Str) -> List<Listed> {
+  json.decode<List<Listed>>(client.get("/students{query}").json_at("students"))
+}
+
+// The students on the roster, or those that a search such as "?q=Ann" keeps.
+pub fn listed_ids(client: TestClient, query: Str = "") -> List<Text> {
+  listed(client, query).map(student => student.id)
+}
+
+// A student's consent and its version, as in "granted 1".
+pub fn consent_status(student: Str) -> Text {
+  shown = adviser().get("/students/{student}")
+  "{shown.text_at("consent")} {shown.int_at("consent_version")}"
 }
 
 pub fn version_of(page: Int) -> Int { adviser().get("/pages/{page}").int_at("version") }
@@ -93,6 +119,12 @@ pub fn approve(editor: TestClient, page: Int, students: [Text]) {
 
 pub fn stage_of(page: Int) -> Text { adviser().get("/pages/{page}").text_at("stage") }
 
+// A page's stage and version, as in "released 4".
+pub fn page_status(page: Int) -> Text {
+  shown = adviser().get("/pages/{page}")
+  "{shown.text_at("stage")} {shown.int_at("version")}"
+}
+
 // The stages of the book's eight pages, separated by spaces.
 pub fn stages() -> Text { List.filled_by(8, i => stage_of(i + 1)).join(" ") }
 
@@ -116,6 +148,29 @@ pub fn try_sheet(client: TestClient, sheet: Str) -> Reply {
   send_sheet(client, sheet, "?dry_run=true")
 }
 
+// The rows for the school ids from `first` to `last`, which each end with `rest`.
+pub fn numbered_rows(first: Int, last: Int, rest: Str = "") -> Text {
+  List.filled_by(last - first + 1, i => "{first + i},Kim {first + i}{rest}").join(" | ")
+}
+
+// Loads rows that each have a school id, a name and consent. Returns the ids of the whole roster.
+pub fn load_students(rows: Str) -> List<Text> {
+  expect send_sheet(adviser(), "school_id,name,consent | {rows}").status() == 200
+  listed_ids(adviser())
+}
+
+pub fn expect_report(reply: Reply, expected: Report) {
+  expect reply.status() == 200
+  expect reply.body == json.encode(expected)
+}
+
 pub fn send_release(client: TestClient, signature: Int) -> Reply {
   client.post("/signatures/{signature}/release", "")
+}
+
+// Releases the small book, with these students on its two pages.
+pub fn release_small_book(editor: TestClient, first: [Text], second: [Text]) {
+  approve(editor, 1, first)
+  approve(editor, 2, second)
+  expect send_release(adviser(), 1).status() == 200
 }

@@ -1,8 +1,9 @@
 import tasks
 import server/scenarios
 import ./desk {
-  act, adviser, approve, consenting_student, stage_of, new_editor, new_student, open_desk, put_page,
-  refusal, set_book, version_of, with_server,
+  act, adviser, approve, consenting_student, load_students, new_editor, new_student, open_desk,
+  open_small_desk, put_page, refusal, release_small_book, send_release, set_book, stage_of,
+  version_of, with_server,
 }
 
 with scenarios
@@ -104,6 +105,15 @@ test "a long history comes in parts" {
   })
 }
 
+test "a cursor that isn't ours starts a history again" {
+  with_server(() => {
+    release_small_book(open_small_desk(), [], [])
+    history = adviser().get("/pages/1/history?from=nonsense")
+    expect history.int_at("entries.size") == 4
+    expect history.body == adviser().get("/pages/1/history").body
+  })
+}
+
 test "only an adviser signs off, and only on a finished page" {
   with_server(() => {
     editor = open_desk()
@@ -154,6 +164,26 @@ test "an adviser sends a page back with a note" {
     expect reopened.text_at("stage") == "draft"
     expect editor.get("/pages/1/history").text_at("entries.0.note") == "Fix the caption."
     expect refusal(act(adviser(), 1, "reopen")) == "409 already_open"
+  })
+}
+
+test "a signoff's note is in its own entry and no other" {
+  with_server(() => {
+    editor = open_small_desk()
+    [ann, bo] = load_students("1,Ann,yes | 2,Bo,yes") else panic("there are two")
+    expect put_page(editor, 1, [ann]).status() == 200 and act(editor, 1, "finish").status() == 200
+    review = `{"version":2,"note":"Checked the faces."}`
+    expect adviser().post("/pages/1/signoff", review).status() == 200
+    approve(editor, 2, [bo])
+    expect send_release(adviser(), 1).status() == 200
+
+    history = adviser().get("/pages/1/history")
+    expect history.int_at("entries.size") == 4 and not history.body.contains(`"next"`)
+    expect history.int_at("entries.1.version") == 3
+      and history.text_at("entries.1.action") == "signed_off"
+    expect history.text_at("entries.1.note") == "Checked the faces."
+    expect history.body.count(`"note"`) == 1
+    expect not adviser().get("/pages/2/history").body.contains(`"note"`)
   })
 }
 

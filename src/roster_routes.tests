@@ -1,9 +1,11 @@
 import tasks
 import server/scenarios { checkpoint, stored_rows }
 import ./desk {
-  adviser, new_student, open_desk, other_adviser, post_student, put_consent, put_page, refusal,
+  act, adviser, consent_status, expect_report, listed_ids, load_students, new_student, open_desk,
+  open_small_desk, other_adviser, post_student, put_consent, put_page, refusal, release_small_book,
   send_sheet, try_sheet, with_server,
 }
+import ./plain_book { Report }
 
 with scenarios
 
@@ -23,6 +25,36 @@ test "a load logs each decision as its own request would, and a dry run logs non
     expect decisions.size == 3 and decisions[0].ends_with("withdrew consent for student {ids[1]}")
     expect decisions[1].ends_with("granted consent for student {ids[0]}")
     expect decisions[2].ends_with("withdrew consent for student {ids[3]}")
+  })
+}
+
+test "a load logs its removals first, and a decision is logged even if it changes nothing" {
+  with_server(() => {
+    editor = open_small_desk()
+    [ann, bo, cy, dev] =
+      load_students("1,Ann,yes | 2,Bo,yes | 3,Cy,yes | 4,Dev,") else panic("there are four")
+    release_small_book(editor, [ann], [bo])
+    expect act(adviser(), 2, "reopen").status() == 200 and put_page(editor, 2, []).status() == 200
+
+    (since, sheet) = (checkpoint(), "school_id,name,consent | 1,Ann,yes | 3,Cy,no")
+    report = Report { withdrawn: ["3"], removed: ["4"], not_listed: [bo] }
+    for word in ["1", "yes", "TRUE"] {
+      expect_report(send_sheet(adviser(), sheet, "?remove_missing=1&dry_run={word}"), report)
+    }
+
+    expect listed_ids(adviser()).size == 4 and consent_status(cy) == "granted 1"
+    expect_report(send_sheet(adviser(), sheet, "?remove_missing=true"), report)
+    expect put_consent(adviser(), cy, false).int_at("consent_version") == 2
+
+    logged = since.log_lines().filter(line => line.contains(" student "))
+    expected = [
+      "removed student {dev}",
+      "granted consent for student {ann}",
+      "withdrew consent for student {cy}",
+      "withdrew consent for student {cy}",
+    ]
+    expect logged.size == expected.size
+    for i, line in logged { expect line.ends_with(expected[i]) }
   })
 }
 

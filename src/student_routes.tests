@@ -1,8 +1,8 @@
 import tasks
 import server/scenarios { anonymous, kill, start }
 import ./desk {
-  adviser, new_student, open_desk, post_student, put_consent, put_page, put_school_id, refusal,
-  with_server, with_token,
+  act, adviser, load_students, new_student, open_desk, open_small_desk, post_student, put_consent,
+  put_page, put_school_id, refusal, release_small_book, with_server, with_token,
 }
 
 with scenarios
@@ -52,6 +52,29 @@ test "a student stays on the roster while they're tagged" {
     expect editor.delete("/students/{ann}").status() == 403
     expect adviser().delete("/students/{ann}").status() == 204
     expect editor.get("/students").int_at("students.size") == 0
+  })
+}
+
+test "a refused removal says whether the student is on a page, or only at the printer" {
+  with_server(() => {
+    editor = open_small_desk()
+    [ann, bo] = load_students("1,Ann,yes | 2,Bo,yes") else panic("there are two")
+    release_small_book(editor, [ann], [bo])
+    expect act(adviser(), 2, "reopen").status() == 200
+    tagged = adviser().delete("/students/{bo}")
+    expect refusal(tagged) == "409 still_tagged"
+    expect tagged.text_at("message") == "The student is still tagged on a page."
+
+    expect put_page(editor, 2, []).status() == 200
+    at_printer = adviser().delete("/students/{bo}")
+    expect refusal(at_printer) == "409 still_tagged"
+    expect at_printer.text_at("message") == "The printer still has the student on a recalled page."
+
+    // Only his own reply says where he is.
+    shown = adviser().get("/students/{bo}")
+    expect shown.json_at("pages") == "[]" and shown.json_at("recalled_pages") == "[2]"
+    expect shown.int_at("appearances") == 0
+    expect not adviser().get("/students").body.contains("pages")
   })
 }
 

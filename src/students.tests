@@ -1,5 +1,23 @@
+import server/scenarios
+import ./desk {
+  adviser, listed_ids, load_students, numbered_rows, post_student, refusal, send_sheet, with_server,
+}
+
 test "the roster has a limit" {
   var state = State {}, tx = saved_state.fake_tx("rivera", Moment.epoch(), access.adviser_role)
   for _ in 0..max_students { _ = add(edit state, edit tx, Student { name: "Ann" }) }
   expect add(edit state, edit tx, Student { name: "Bo" }) fails error.Error { status: 409, .. }
+}
+
+test "a full roster refuses a new student, but says first if their school id is taken"
+    with scenarios {
+  set_time_limit(120s)
+  with_server(() => {
+    _ = load_students("1,Ann,yes | 2,Bo,yes | 3,Cy,no")
+    loaded = send_sheet(adviser(), "school_id,name | {numbered_rows(10, 5_006)}")
+    expect loaded.int_at("added.size") == 4_997 and listed_ids(adviser()).size == 5_000
+    expect refusal(adviser().post("/students", `{"name":"Hal"}`)) == "409 roster_full"
+    expect refusal(post_student("Hal", "9")) == "409 roster_full"
+    expect refusal(post_student("Hal", "1")) == "409 school_id_taken"
+  })
 }
