@@ -11,9 +11,9 @@ import server/saved_state
 import ./access
 import ./book_routes
 import ./editor_routes
+import ./load_routes
 import ./page_routes
 import ./query
-import ./roster_routes
 import ./signature_routes
 import ./state { database }
 import ./student_routes
@@ -26,8 +26,8 @@ claim before saved_state.Database.write(_, request, _, _) inside http.run_route 
 fn add_routes(edit router: http.Router<Text>) {
   book_routes.add_routes(edit router)
   editor_routes.add_routes(edit router)
+  load_routes.add_routes(edit router)
   page_routes.add_routes(edit router)
-  roster_routes.add_routes(edit router)
   signature_routes.add_routes(edit router)
   student_routes.add_routes(edit router)
   router.health("/healthz", () => true)

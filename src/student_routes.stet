@@ -1,4 +1,4 @@
-// The routes for the roster.
+// The routes for students: the list of them, and each one's details and consent.
 import error
 import json { Json }
 import server/http { Created, Reply, Request, Response, SignedIn }

@@ -5,8 +5,9 @@ import system
 import server/http { Request, Response }
 import server/verbs { Verbs }
 import ./access { Adviser }
+import ./load
+import ./load_rows { BadSheet, Problem }
 import ./query
-import ./roster { BadSheet, Problem }
 import ./sheet
 import ./state { database }
 
@@ -21,7 +22,7 @@ pub fn add_routes(edit router: http.Router<Text>) {
     memory: system.no_limit,
   }
 
-  router.with(limits, group => group.write("POST /roster", load))
+  router.with(limits, group => group.write("POST /roster", load_sheet))
 }
 
 data Mode is http.Query { dry_run: Bool = false, remove_missing: Bool = false }
@@ -44,12 +45,12 @@ fn refuse(bad: BadSheet) -> Response {
   http.json(400, json.encode(Refusal { problems: bad.problems }))
 }
 
-fn load(adviser: Adviser, request: Request, mode: Mode, body: http.Body) -> Response {
+fn load_sheet(adviser: Adviser, request: Request, mode: Mode, body: http.Body) -> Response {
   check_query_names(request)
   rows = request.compute(() => sheet.read(body.bytes))
   if mode.dry_run {
     return database.read(request, state => {
-      report = roster.dry_run(state, rows, mode.remove_missing) catch BadSheet(bad) {
+      report = load.dry_run(state, rows, mode.remove_missing) catch BadSheet(bad) {
         return refuse(bad)
       }
 
@@ -58,7 +59,7 @@ fn load(adviser: Adviser, request: Request, mode: Mode, body: http.Body) -> Resp
   }
 
   database.write(request, adviser, (state, tx) => {
-    report = roster.load(edit state, edit tx, rows, mode.remove_missing) catch BadSheet(bad) {
+    report = load.run(edit state, edit tx, rows, mode.remove_missing) catch BadSheet(bad) {
       return refuse(bad)
     }
 
