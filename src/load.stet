@@ -5,7 +5,9 @@ import ./access
 import ./consent { changes_only_consent, consent_of, reopens_only_for_withdrawals }
 import ./load_leavers { find_leavers, is_leaver }
 import ./load_report { Report, report }
-import ./load_rows { check_rows, effect_of, has_no_duplicates, has_unmatched_namesake, Listing }
+import ./load_rows {
+  adds_no_namesake, are_from_rows, check_rows, effect_of, has_unmatched_namesake, Listing,
+}
 import ./load_spec {
   adds_only_listed, decides_once, is_removed, keeps_replaced_decisions, only_decides, parts_add_up,
   removes_nobody, spares_empty_pages,
@@ -48,6 +50,7 @@ pub fn run(edit state: State, edit tx: Tx, rows: Rows, remove_missing: Bool) -> 
     }
   }
 
+  // These are the parts of `only_decides` that still hold with removals.
   claim if succeeds { decides_once(old state, state, tx.user_id, tx.now) }
   claim if succeeds { keeps_replaced_decisions(old state, state) }
   claim if succeeds {
@@ -84,7 +87,10 @@ data Plan { listings: List<Listing>, leavers: List<Text> }
 
 // Refuses the sheet unless all of it can be loaded.
 fn make_plan(state: State, rows: [Row], remove_missing: Bool) -> Plan {
-  claim if succeeds { has_no_duplicates(state, rows, result.listings) }
+  claim if succeeds {
+    are_from_rows(result.listings, rows) and adds_no_namesake(state, result.listings)
+  }
+
   claim if succeeds {
     every id: Text {
       result.leavers.has(id) == (remove_missing and is_leaver(state, rows, id))
@@ -127,25 +133,16 @@ fn remove_leavers(edit state: State, edit tx: Tx, leavers: [Text]) {
 }
 
 fn load_listings(edit state: State, edit tx: Tx, listings: [Listing]) {
-  claim if succeeds { removes_nobody(old state, state) }
+  claim if succeeds { only_decides(old state, state, tx.user_id, tx.now) }
   claim if succeeds { adds_only_listed(old state, state, listings) }
-  claim if succeeds { decides_once(old state, state, tx.user_id, tx.now) }
-  claim if succeeds { keeps_replaced_decisions(old state, state) }
-  claim if succeeds {
-    reopens_only_for_withdrawals(old state, state, tx.user_id, tx.now)
-  }
-
   claim if succeeds and (old state).has_distinct_school_ids() { state.has_distinct_school_ids() }
 
   start = copy state
   for listing in listings {
     // The rows so far keep to all that's claimed of the whole sheet.
     invariant if (old state).has_distinct_school_ids() { state.has_distinct_school_ids() }
-    invariant removes_nobody(old state, state)
+    invariant only_decides(old state, state, tx.user_id, tx.now)
     invariant adds_only_listed(old state, state, listings)
-    invariant decides_once(old state, state, tx.user_id, tx.now)
-    invariant keeps_replaced_decisions(old state, state)
-    invariant reopens_only_for_withdrawals(old state, state, tx.user_id, tx.now)
 
     spec so_far = state
     id = enroll(edit state, edit tx, listing)
@@ -179,6 +176,8 @@ fn enroll(edit state: State, edit tx: Tx, listing: Listing) -> Text {
 
 // Does what the adviser's own request would, if it named no version.
 fn decide(edit state: State, edit tx: Tx, id: Str, granted: Bool) {
+  // These four are `only_decides`. As one claim, they're too much for a single search of the
+  // prover's, since this is where they're proved from the code.
   claim if succeeds { removes_nobody(old state, state) }
   claim if succeeds { decides_once(old state, state, tx.user_id, tx.now) }
   claim if succeeds { keeps_replaced_decisions(old state, state) }

@@ -32,22 +32,29 @@ pub spec fn has_unmatched_namesake(state: State, name: Str) -> Bool {
   }
 }
 
-// Each listing is from one of the rows, and either finds its student or has no such namesake.
-pub spec fn has_no_duplicates(state: State, rows: [Row], listings: [Listing]) -> Bool {
+pub spec fn are_from_rows(listings: [Listing], rows: [Row]) -> Bool {
   every listing in listings {
-    (any row in rows { row.school_id == listing.school_id })
-      and ((any id: Text { state.has_school_id(id, listing.school_id) })
-        or not has_unmatched_namesake(state, listing.name))
+    any row in rows { row.school_id == listing.school_id }
+  }
+}
+
+// Each listing either finds its student by their school id, or has no such namesake.
+pub spec fn adds_no_namesake(state: State, listings: [Listing]) -> Bool {
+  every listing in listings {
+    (any id: Text { state.has_school_id(id, listing.school_id) })
+      or not has_unmatched_namesake(state, listing.name)
   }
 }
 
 pub fn check_rows(state: State, rows: [Row]) -> List<Listing> {
-  claim if succeeds { has_no_duplicates(state, rows, result) }
+  claim if succeeds {
+    are_from_rows(result, rows) and adds_no_namesake(state, result)
+  }
 
   unmatched_names = names_without_school_id(state)
   var listings = List<Listing>(), problems = List<Problem>(), seen = Set<Text>()
   for row in rows {
-    invariant has_no_duplicates(state, rows, listings)
+    invariant are_from_rows(listings, rows) and adds_no_namesake(state, listings)
 
     match check_row(state, row, seen, unmatched_names) {
       :good(listing) => listings.push(listing)

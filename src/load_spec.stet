@@ -86,10 +86,7 @@ pub proof fn parts_add_up(first: State, middle: State, last: State, by: Str, at:
       or consent_of(last, id) == consent_of(middle, id)
   }
 
-  claim removes_nobody(first, last)
-  claim decides_once(first, last, by, at)
-  claim keeps_replaced_decisions(first, last)
-  claim reopens_only_for_withdrawals(first, last, by, at)
+  claim only_decides(first, last, by, at)
 }
 
 // A page that has reopened has a new entry, which names someone who is on it.
