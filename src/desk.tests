@@ -30,6 +30,10 @@ fn named(name: Str) -> Text { json.object().put("name", name).finish() }
 // The status and the code of a refusal, as in "409 over_budget".
 pub fn refusal(reply: Reply) -> Text { "{reply.status()} {reply.text_at("error")}" }
 
+pub fn is_bad_request(reply: Reply, saying: Str) -> Bool {
+  refusal(reply) == "400 bad_request" and reply.text_at("message").contains(saying)
+}
+
 pub fn set_book(
   client: TestClient,
   page_budget: Int,

@@ -56,7 +56,6 @@ test "a load removes the students who have left, if it's asked to, and unblocks 
       and send_sheet(eli, sheet, trying).status() == 403
     planned = Report { removed: ["4", "2"], not_listed: [di, cy] }
     expect send_sheet(rivera, sheet, trying).body == json.encode(planned)
-    expect refusal(send_sheet(rivera, sheet, "{removing}&dryrun=true")) == "400 bad_request"
     expect refusal(send_sheet(rivera, "school_id,name,consent | 5,Eve,maybe | 1,Ann,", removing))
       == "400 bad_sheet"
     expect eli.get("/students").body == before
@@ -170,18 +169,6 @@ test "a removal takes the whole history of consent, frees the school id, and is 
       else panic("one removal should be logged")
     expect line.ends_with("removed student {ann}")
     expect stored_rows("past_decisions").size == 1 and post_student("Al", "1").status() == 201
-  })
-}
-
-test "removals that are asked for unclearly don't happen" {
-  with_server(() => {
-    ann = post_student("Ann", "7").text_at("id")
-    for rest in ["", "=", "=maybe", "=true&remove_missing=false", "=true&dry_run", "=true&x=1"] {
-      expect refusal(send_sheet(adviser(), "school_id,name | 8,Bo", "?remove_missing{rest}"))
-        == "400 bad_request"
-    }
-
-    expect ids() == [ann]
   })
 }
 

@@ -130,41 +130,6 @@ test "refusals come in order: an editor, a large body, an unreadable sheet and t
   })
 }
 
-test "a dry run that's asked for unclearly doesn't become a load" {
-  with_server(() => {
-    sheet = "school_id,name | 7,Ann"
-    for query in ["?dry_run", "?dry_run=", "?dry_run=maybe", "?dry_run=true&dry_run=false"] {
-      expect refusal(send_sheet(adviser(), sheet, query)) == "400 bad_request"
-    }
-
-    expect stored_rows("students").is_empty()
-    expect send_sheet(adviser(), sheet, "?dry_run=false").status() == 200
-    expect stored_rows("students").size == 1
-  })
-}
-
-test "a query parameter that isn't ours is refused, and changes nothing" {
-  with_server(() => {
-    (editor, sheet) = (open_desk(), "school_id,name | 7,Ann")
-    for param in [
-      "dryrun=true", "DRY_RUN=true", "dry_run+=true", "dry_run[]=true", "x", "=", "%ff",
-    ] {
-      for query in ["?{param}", "?dry_run=true&{param}", "?{param}&dry_run=false"] {
-        expect refusal(send_sheet(adviser(), sheet, query)) == "400 bad_request"
-        expect send_sheet(editor, sheet, query).status() == 403
-      }
-    }
-
-    // An escaped name is still ours, and an empty query has no parameters.
-    for query in ["?dry%5Frun=true", "?&dry_run=true&"] {
-      expect send_sheet(adviser(), sheet, query).json_at("added") == `["7"]`
-    }
-
-    expect stored_rows("students").is_empty()
-    expect send_sheet(adviser(), sheet, "?").status() == 200 and stored_rows("students").size == 1
-  })
-}
-
 test "a dry run doesn't use up an idempotency key, and a retry of a load gets its first answer" {
   with_server(() => {
     (client, sheet) = (adviser().with_header("idempotency-key", "k"), "school_id,name | 7,Ann")

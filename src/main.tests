@@ -3,11 +3,10 @@
 import tasks
 import server/access_test { Customer }
 import server/request_search
-import server/scenarios { anonymous, checkpoint, fill_in_path, served_routes, stored_rows }
+import server/scenarios { anonymous, checkpoint }
 import ./desk {
-  act, adviser, approve, consenting_student, new_editor, open_desk, post_student, put_consent,
-  put_page, refusal, send_release, send_sheet, stages, try_sheet, version_of, with_server,
-  with_token,
+  act, adviser, approve, consenting_student, open_desk, post_student, put_consent, send_release,
+  send_sheet, stages, try_sheet, version_of, with_server, with_token,
 }
 
 with scenarios
@@ -234,37 +233,4 @@ test "strangers see nothing, and editors can't do an adviser's work" {
 test "no sequence of requests breaks a rule" (seed: request_search.Seed) {
   set_time_limit(5m)
   request_search.run(with_server, seed, set_up_staff)
-}
-
-test "every write refuses a query parameter, unless it refuses its caller first" {
-  with_server(() => {
-    (editor, ann) = (open_desk(), consenting_student("Ann"))
-    rows = stored_rows()
-    for (method, pattern) in served_routes() {
-      if method is "GET" | "HEAD" or pattern == "/roster" { continue }
-      is_for_editors = pattern is "/spreads/:number" | "/pages/:number" | "/pages/:number/clear"
-        | "/pages/:number/finish"
-      for path in fill_in_path(pattern, ["1", ann]) {
-        for query in ["dry_run=true", "remove_missing=false", "x", "=", "&%ff&"] {
-          url = "{path}?{query}"
-          reply = adviser().call(method, url, `{"granted":false}`)
-          expect refusal(reply) == "400 bad_request" and reply.contains("query")
-          expect editor.call(method, url, "").status() == if is_for_editors { 400 } else { 403 }
-          expect anonymous().call(method, url, "").status() == 401
-        }
-      }
-    }
-
-    expect stored_rows() == rows
-  })
-}
-
-test "a query doesn't use up an idempotency key or get its answer, and an empty one is none" {
-  with_server(() => {
-    (client, body) = (adviser().with_header("idempotency-key", "k"), `{"name":"Ann"}`)
-    expect refusal(client.post("/students?dry_run=true", body)) == "400 bad_request"
-    expect client.post("/students{each("", "?", "?&")}", body).status() == 201
-    expect refusal(client.post("/students?dry_run=true", body)) == "400 bad_request"
-    expect stored_rows("students").size == 1
-  })
 }

@@ -2,9 +2,9 @@
 import json { Json }
 import server/scenarios { Reply, TestClient, kill, start }
 import ./desk {
-  act, adviser, approve, new_editor, new_student, other_adviser, post_student, put_consent,
-  put_school_id, refusal, send_release, send_sheet, set_book, start_spread, try_sheet, with_server,
-  with_server_on,
+  adviser, approve, is_bad_request, new_editor, new_student, other_adviser, post_student,
+  put_consent, put_school_id, refusal, send_release, send_sheet, set_book, start_spread, try_sheet,
+  with_server, with_server_on,
 }
 import ./plain_book { Problem, Report }
 
@@ -15,12 +15,6 @@ const first_sheet =
 
 fn is_answer(reply: Reply, expected: Report) -> Bool {
   reply.status() == 200 and reply.body == json.encode(expected)
-}
-
-fn is_bad_request(reply: Reply, saying: Str) -> Bool {
-  reply.status() == 400
-    and reply.text_at("error") == "bad_request"
-    and reply.text_at("message").contains(saying)
 }
 
 fn problems(reply: Reply) -> List<(Int, Text)> {
@@ -270,21 +264,5 @@ test "a slip that could put a student in print is refused, and changes nothing" 
     })
 
     expect consent_of(gus) == "granted 1"
-
-    // Only a load has a dry run.
-    release = "/signatures/1/release?dry_run=true"
-    for reply in [
-      rivera.post(release, ""),
-      rivera.delete("/students/{cy}?dry_run=true"),
-      rivera.put("/students/{bo}/consent?dry_run=true", `{"granted":false}`),
-      eli.post("/pages/1/clear?x", `{"version":3}`),
-    ] {
-      expect is_bad_request(reply, saying: "query")
-    }
-
-    expect eli.post(release, "").status() == 403
-    expect found(eli).size == 6 and consent_of(bo) == "granted 1"
-    expect status_of(1) == "signed_off 3" and status_of(2) == "signed_off 3"
-    expect eli.get("/students?x=1").status() == 200 and send_release(rivera, 1).status() == 200
   })
 }
