@@ -2,7 +2,7 @@
 import json { Json }
 import server/scenarios { Reply, TestClient, as_user }
 import ./main
-import ./plain_book { Report }
+import ./plain_book { Problem, Report }
 
 const advisers_setting =
   "ADVISER_TOKENS=rivera:a-long-token-for-rivera,okafor:a-long-token-for-okafor"
@@ -86,6 +86,10 @@ pub fn listed_ids(client: TestClient, query: Str = "") -> List<Text> {
   listed(client, query).map(student => student.id)
 }
 
+pub fn listed_names(client: TestClient, query: Str = "") -> List<Text> {
+  listed(client, query).map(student => student.name)
+}
+
 // A student's consent and its version, as in "granted 1".
 pub fn consent_status(student: Str) -> Text {
   shown = adviser().get("/students/{student}")
@@ -148,8 +152,14 @@ pub fn send_sheet(client: TestClient, sheet: Str, query: Str = "") -> Reply {
     .call_with_bytes("POST", "/roster{query}", sheet.replace(" | ", "\n"))
 }
 
-pub fn try_sheet(client: TestClient, sheet: Str) -> Reply {
-  send_sheet(client, sheet, "?dry_run=true")
+pub const removing = "?remove_missing=true"
+
+pub fn try_sheet(client: TestClient, sheet: Str, remove_missing: Bool = false) -> Reply {
+  send_sheet(
+    client,
+    sheet,
+    if remove_missing { "{removing}&dry_run=true" } else { "?dry_run=true" },
+  )
 }
 
 // The rows for the school ids from `first` to `last`, which each end with `rest`.
@@ -166,6 +176,21 @@ pub fn load_students(rows: Str) -> List<Text> {
 pub fn expect_report(reply: Reply, expected: Report) {
   expect reply.status() == 200
   expect reply.body == json.encode(expected)
+}
+
+// Loads a sheet, after a dry run that says the same and changes nothing.
+pub fn expect_load(client: TestClient, sheet: Str, expected: Report, remove_missing: Bool = false) {
+  paths = ["/students", "/signatures"]
+  before = paths.map(path => client.get(path).body)
+  expect_report(try_sheet(client, sheet, remove_missing), expected)
+  expect paths.map(path => client.get(path).body) == before
+  expect_report(send_sheet(client, sheet, if remove_missing { removing } else { "" }), expected)
+}
+
+// The line and the code of each row that got a sheet refused.
+pub fn problems(reply: Reply) -> List<(Int, Text)> {
+  expect refusal(reply) == "400 bad_sheet"
+  json.decode<List<Problem>>(reply.json_at("problems")).map(problem => (problem.line, problem.code))
 }
 
 pub fn send_release(client: TestClient, signature: Int) -> Reply {

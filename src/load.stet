@@ -4,7 +4,7 @@ import server/saved_state { Tx }
 import ./access
 import ./consent { changes_only_consent, consent_of, reopens_only_for_withdrawals }
 import ./load_leavers { find_leavers, is_leaver }
-import ./load_report { Report, report }
+import ./load_report
 import ./load_rows {
   adds_no_namesake, are_from_rows, check_rows, effect_of, has_unmatched_namesake, Listing,
 }
@@ -16,7 +16,7 @@ import ./sheet { Row, Rows }
 import ./state { State, Student }
 import ./students
 
-pub fn run(edit state: State, edit tx: Tx, rows: Rows, remove_missing: Bool) -> Report {
+pub fn run(edit state: State, edit tx: Tx, rows: Rows, remove_missing: Bool) -> load_report.Report {
   // A withdrawal is never replaced.
   claim if succeeds {
     every id: Text {
@@ -66,7 +66,7 @@ pub fn run(edit state: State, edit tx: Tx, rows: Rows, remove_missing: Bool) -> 
 
   access.check_adviser(tx)
   plan = make_plan(state, rows, remove_missing)
-  planned = report(state, plan.listings, plan.leavers)
+  planned = load_report.of(state, plan.listings, plan.leavers)
 
   // These go first, since the sheet's new students may need their room.
   remove_leavers(edit state, edit tx, plan.leavers)
@@ -77,9 +77,9 @@ pub fn run(edit state: State, edit tx: Tx, rows: Rows, remove_missing: Bool) -> 
 }
 
 // Gives the answer or the refusal that `run` would.
-pub fn dry_run(state: State, rows: Rows, remove_missing: Bool) -> Report {
+pub fn dry_run(state: State, rows: Rows, remove_missing: Bool) -> load_report.Report {
   plan = make_plan(state, rows, remove_missing)
-  report(state, plan.listings, plan.leavers)
+  load_report.of(state, plan.listings, plan.leavers)
 }
 
 // A sheet that can be loaded, and the ids of the students to remove, in the roster's order.

@@ -17,7 +17,7 @@ pub data Report is Json {
 }
 
 // No student is in two rows, so each row's effect can be worked out from the book as it stands.
-pub fn report(state: State, listings: [Listing], leavers: [Text]) -> Report {
+pub fn of(state: State, listings: [Listing], leavers: [Text]) -> Report {
   withdrawn = school_ids_where(listings, listing => effect(state, listing) == :withdrawn)
   var pages = Set<Int>()
   for school_id in withdrawn {

@@ -1,3 +1,10 @@
+import server/scenarios
+import ./desk {
+  adviser, consent_status, expect_load, is_bad_request, listed_ids, load_students, new_editor,
+  refusal, removing, send_sheet, with_server,
+}
+import ./plain_book { Report }
+
 fn row(line: Int, school_id: Str, name: Str, consent: Str = "") -> Row {
   Row { line, school_id, name, consent }
 }
@@ -15,6 +22,26 @@ fn is_refused(text: Str, saying: Str) -> Bool {
 test "a sheet with no students is refused as that, whatever its headings are" {
   header = each("", "school_id,name", "school_id,name1,Ann2,Bo", "school_id,name,name", "consent?")
   expect is_refused(header + each("", "\n", "\r\n, \r\n\"\",,\u{a0}"), saying: "no students")
+}
+
+test "a sheet with no students is neither tried nor loaded, and removes nobody" with scenarios {
+  with_server(() => {
+    (editor, ids) = (new_editor("Eli"), load_students("1,Ann,yes | 2,Bo,yes | 3,Cy,yes"))
+
+    // The first is what curl's -d makes of a sheet that has three.
+    for text in [
+      "school_id,name,consent1,Ann,yes2,Bo,no3,Cy,yes",
+      "school_id,name,consent",
+      "school_id,name | , | ",
+    ] {
+      for query in ["", "?dry_run=true", removing] {
+        expect is_bad_request(send_sheet(adviser(), text, query), saying: "no students")
+        expect send_sheet(editor, text, query).status() == 403
+      }
+    }
+
+    expect listed_ids(editor) == ids and ids.all(id => consent_status(id) == "granted 1")
+  })
 }
 
 test "headings match in any ASCII letter case" {
@@ -70,6 +97,18 @@ test "what isn't a sheet is refused" {
   expect read(concat(["school_id,name\n7,Zo", [0xe9]])) fails error.Error { status: 400, .. }
 }
 
+test "a sheet with a missing or repeated column changes nothing" with scenarios {
+  with_server(() => {
+    _ = load_students("1,Ann,yes | 2,Bo,yes")
+    before = adviser().get("/students").body
+    for text in ["school_id,consent | 1,no", "school_id,name,consent,Consent | 1,Ann,yes,no"] {
+      expect refusal(send_sheet(adviser(), text, each("", removing))) == "400 bad_request"
+    }
+
+    expect adviser().get("/students").body == before
+  })
+}
+
 test "a sheet has at most 5,000 students, however many empty rows it has" {
   full = "school_id,name\n" + "7,Ann\n,\n".repeat(5_000)
   expect read(full).size == 5_000
@@ -92,6 +131,32 @@ test "what a spreadsheet writes reads back" (cells: List<(Text, Text, Text)>) {
     expect rows[i]
       == row(rows[i].line, unicode.trim(school_id), unicode.trim(name), unicode.trim(consent))
   }
+}
+
+test "a sheet that has consent only under another heading changes nothing" with scenarios {
+  with_server(() => {
+    [ann, bo, cy] = load_students("1,Ann,yes | 2,Bo,yes | 3,Cy,yes") else panic("there are three")
+    for text in [
+      "school_id,name,Photo Consent | 2,Bo,no | 4,Eve,",
+      "school_id,name,consent? | 2,,no",
+      "\u{feff}\u{feff}consent,school_id,name | no,2,Bo",
+    ] {
+      for query in ["", "?dry_run=true"] {
+        expect is_bad_request(send_sheet(adviser(), text, query), saying: "column `consent`")
+      }
+    }
+
+    expect listed_ids(adviser()) == [ann, bo, cy] and consent_status(bo) == "granted 1"
+
+    // Such a heading is ignored beside the real one, and so is one that doesn't mention consent.
+    expect_load(adviser(), "school_id,name,consent date,consent | 3,Cy,2027-01-05,no", Report {
+      withdrawn: ["3"],
+      not_listed: [ann, bo],
+    })
+
+    expect_load(adviser(), "school_id,name,permission | 1,Ann,no", Report { not_listed: [bo, cy] })
+    expect consent_status(ann) == "granted 1"
+  })
 }
 
 // What may stand before or after a word in a heading.

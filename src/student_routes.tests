@@ -1,8 +1,9 @@
 import tasks
 import server/scenarios { anonymous, kill, start }
 import ./desk {
-  act, adviser, load_students, new_student, open_desk, open_small_desk, post_student, put_consent,
-  put_page, put_school_id, refusal, release_small_book, with_server, with_token,
+  act, adviser, approve, listed_ids, listed_names, load_students, new_editor, new_student,
+  open_desk, open_small_desk, post_student, put_consent, put_page, put_school_id, refusal,
+  release_small_book, with_server, with_token,
 }
 
 with scenarios
@@ -132,6 +133,36 @@ test "a school id is one student's, until it's changed or they're removed" {
   })
 }
 
+test "a school id from a sheet is taken too, until its student is removed" {
+  with_server(() => {
+    di = new_student("Di Fox")
+    [_, cy] = load_students("9,Cy Orr,no") else panic("there are two")
+    expect refusal(put_school_id(adviser(), di, "9")) == "409 school_id_taken"
+    for _ in 0..2 { expect put_school_id(adviser(), di, "13").status() == 200 }
+    expect refusal(post_student("Di", "13")) == "409 school_id_taken"
+    expect adviser().delete("/students/{cy}").status() == 204
+    expect post_student("Hal", "9").status() == 201
+  })
+}
+
+test "a page's tags and a list of who is short have school ids, even after a crash" {
+  with_server(() => {
+    editor = open_small_desk()
+    [ann, other_ann, bo] =
+      load_students("007,Ann,yes | 7,Ann,yes | 8,Bo,yes") else panic("there are three")
+    approve(editor, 1, [ann, other_ann])
+    expect [0, 1].map(i => editor.get("/pages/1").text_at("students.{i}.school_id")) == ["007", "7"]
+    expect adviser().put("/students/{bo}/minimum", `{"minimum":1}`).status() == 200
+    short = editor.get("/coverage")
+    expect short.int_at("short.size") == 1 and short.text_at("short.0.school_id") == "8"
+
+    roster = editor.get("/students").body
+    kill()
+    start([])
+    expect editor.get("/coverage").body == short.body and editor.get("/students").body == roster
+  })
+}
+
 test "of two students who are given a school id at the same time, only one gets it" {
   with_server(() => {
     ann = new_student("Ann")
@@ -145,12 +176,6 @@ test "of two students who are given a school id at the same time, only one gets 
   })
 }
 
-// The names that a search finds, separated by commas.
-fn found(query: Str) -> Text {
-  reply = adviser().get("/students?{query}")
-  List.filled_by(reply.int_at("students.size"), i => reply.text_at("students.{i}.name")).join(",")
-}
-
 test "a search keeps a part of a name in any ASCII case, or a whole school id, in roster order" {
   with_server(() => {
     (zoe, emile) = (post_student("Zoe Lee", "ab-1"), post_student("Émile", "Lee"))
@@ -158,15 +183,37 @@ test "a search keeps a part of a name in any ASCII case, or a whole school id, i
     expect put_consent(adviser(), zoe.text_at("id"), true).status() == 200
     expect put_consent(adviser(), emile.text_at("id"), false).status() == 200
 
-    expect found("q=") == "Zoe Lee,Émile,Al 100%"
-    expect found("q=Lee") == "Zoe Lee,Émile" and found("q=LEE") == "Zoe Lee"
-    expect found("q=ab-1") == "Zoe Lee" and found("q=AB-1") == "" and found("q=ab") == ""
-    expect found("q=%C3%89M") == "Émile" and found("q=%C3%A9m") == ""
-    expect found("q=E+l") == "Zoe Lee" and found("q=%25") == "Al 100%"
-    expect found("consent=pending") == "Al 100%" and found("consent=granted") == "Zoe Lee"
-    expect found("q=Lee&consent=withdrawn") == "Émile" and found("q=Lee&consent=pending") == ""
+    expect listed_names(adviser(), "?q=") == ["Zoe Lee", "Émile", "Al 100%"]
+    expect listed_names(adviser(), "?q=Lee") == ["Zoe Lee", "Émile"]
+    expect listed_names(adviser(), "?q=LEE") == ["Zoe Lee"]
+    expect listed_names(adviser(), "?q=ab-1") == ["Zoe Lee"]
+    expect listed_names(adviser(), "?q=AB-1").is_empty()
+    expect listed_names(adviser(), "?q=ab").is_empty()
+    expect listed_names(adviser(), "?q=%C3%89M") == ["Émile"]
+    expect listed_names(adviser(), "?q=%C3%A9m").is_empty()
+    expect listed_names(adviser(), "?q=E+l") == ["Zoe Lee"]
+    expect listed_names(adviser(), "?q=%25") == ["Al 100%"]
+    expect listed_names(adviser(), "?consent=pending") == ["Al 100%"]
+    expect listed_names(adviser(), "?consent=granted") == ["Zoe Lee"]
+    expect listed_names(adviser(), "?q=Lee&consent=withdrawn") == ["Émile"]
+    expect listed_names(adviser(), "?q=Lee&consent=pending").is_empty()
     for bad in ["maybe", "", "Granted", "0"] {
       expect refusal(adviser().get("/students?consent={bad}")) == "400 bad_request"
     }
+  })
+}
+
+test "an editor searches too, and finds each of two students who share a name" {
+  with_server(() => {
+    (editor, di) = (new_editor("Eli"), new_student("Di Fox"))
+    [_, ann, other_ann, bo, cy] = load_students(
+      `007,Ann Lee,yes | 7,Ann Lee,yes | 8,"Ruiz, Bo", | 9,Cy Orr,no`
+    ) else panic("the roster should have five")
+    expect listed_ids(editor, "?q=aNN") == [ann, other_ann]
+    expect listed_ids(editor, "?q=007") == [ann] and listed_ids(editor, "?q=00").is_empty()
+    expect listed_ids(editor, "?consent=pending") == [di, bo]
+    expect not editor.get("/students?consent=pending").json_at("students.0").contains("school_id")
+    expect listed_ids(editor, "?q=o&consent=withdrawn") == [cy]
+    expect editor.get("/students?consent=maybe").status() == 400
   })
 }

@@ -1,6 +1,7 @@
 import server/scenarios
 import ./desk {
-  adviser, listed_ids, load_students, numbered_rows, post_student, refusal, send_sheet, with_server,
+  adviser, listed_ids, load_students, numbered_rows, post_student, problems, refusal, send_sheet,
+  with_server,
 }
 
 test "the roster has a limit" {
@@ -19,5 +20,24 @@ test "a full roster refuses a new student, but says first if their school id is 
     expect refusal(adviser().post("/students", `{"name":"Hal"}`)) == "409 roster_full"
     expect refusal(post_student("Hal", "9")) == "409 roster_full"
     expect refusal(post_student("Hal", "1")) == "409 school_id_taken"
+  })
+}
+
+test "a sheet can fill the roster, but not pass its limit" with scenarios {
+  set_time_limit(120s)
+  with_server(() => {
+    _ = load_students(numbered_rows(1, 5, ","))
+    too_many = "school_id,name,consent | {numbered_rows(6, 5_001, ",yes")}"
+    for query in ["", "?dry_run=true"] {
+      expect refusal(send_sheet(adviser(), too_many, query)) == "409 roster_full"
+    }
+
+    expect listed_ids(adviser()).size == 5
+    expect load_students(numbered_rows(6, 5_000, ",yes")).size == 5_000
+
+    // A full roster still takes a sheet that adds nobody, and a bad row outranks its limit.
+    known = send_sheet(adviser(), "school_id,name,consent | 1,Hal,no")
+    expect known.json_at("withdrawn") == `["1"]`
+    expect problems(send_sheet(adviser(), "school_id,name | a,Al | b,")) == [(3, "bad_name")]
   })
 }
