@@ -1,8 +1,9 @@
 import tasks
-import server/scenarios { Reply, move_clock, stored_rows }
+import server/scenarios { Reply, kill, move_clock, start, stored_rows }
 import ./desk {
-  act, adviser, approve, consenting_student, new_student, open_desk, other_adviser, put_consent,
-  put_page, refusal, stage_of, stages, with_server,
+  act, adviser, approve, consent_status, consenting_student, decisions, new_editor, new_student,
+  open_desk, other_adviser, page_status, put_consent, put_page, refusal, removing, stage_of, stages,
+  with_server,
 }
 
 with scenarios
@@ -107,6 +108,60 @@ test "an entry keeps its time, and removing a student removes their history and 
     history = adviser().get("/students/{bo}/consent/history")
     expect history.text_at("entries.0.at") == withdrawn_at
     expect history.text_at("entries.1.at") == granted_at
+  })
+}
+
+test "only a decision that changes consent moves its version" {
+  with_server(() => {
+    (rivera, editor, ann) = (adviser(), new_editor("Eli"), new_student("Ann"))
+    expect consent_status(ann) == "pending 0" and decisions(editor, ann).is_empty()
+    expect put_consent(rivera, ann, true).int_at("consent_version") == 1
+    expect put_consent(other_adviser(), ann, true, version: 7).int_at("consent_version") == 1
+    expect decisions(editor, ann) == [(1, true, "rivera")]
+
+    bo = new_student("Bo")
+    expect put_consent(rivera, bo, false).status() == 200
+    expect rivera.put("/students/{bo}/name", `{"name":"Beau"}`).int_at("consent_version") == 1
+    expect rivera.put("/students/{bo}/minimum", `{"minimum":1}`).int_at("consent_version") == 1
+    expect refusal(put_consent(rivera, bo, true)) == "409 stale_version"
+    expect put_consent(rivera, bo, true, version: 1).status() == 200
+  })
+}
+
+test "a grant that doesn't name a withdrawal changes nothing" {
+  with_server(() => {
+    (editor, ann) = (open_desk(), consenting_student("Ann"))
+    approve(editor, 1, [ann])
+    expect put_consent(adviser(), ann, false, version: 0).int_at("consent_version") == 2
+    withdrawn = editor.get("/students/{ann}").body
+    versions: List<Int?> = [none, 1, 3]
+    for version in versions {
+      late = put_consent(other_adviser(), ann, true, version)
+      expect refusal(late) == "409 stale_version"
+      expect late.text_at("message").contains("consent was withdrawn")
+    }
+
+    expect put_consent(editor, ann, true, version: 2).status() == 403
+    expect consent_status(ann) == "withdrawn 2" and editor.get("/students/{ann}").body == withdrawn
+    expect page_status(1) == "draft 4" and refusal(act(editor, 1, "finish")) == "409 no_consent"
+  })
+}
+
+test "a grant that names a withdrawal replaces it and not the next, and the history has them all" {
+  with_server(() => {
+    (editor, okafor, ann) = (open_desk(), other_adviser(), consenting_student("Ann"))
+    approve(editor, 1, [ann])
+    expect put_consent(adviser(), ann, false).status() == 200
+    expect put_consent(okafor, ann, true, version: 2).int_at("consent_version") == 3
+    expect page_status(1) == "draft 4" and put_consent(adviser(), ann, false).status() == 200
+    expect refusal(put_consent(okafor, ann, true, version: 2)) == "409 stale_version"
+    expect decisions(editor, ann)
+      == [(4, false, "rivera"), (3, true, "okafor"), (2, false, "rivera"), (1, true, "rivera")]
+
+    history = editor.get("/students/{ann}/consent/history").body
+    kill()
+    start([])
+    expect editor.get("/students/{ann}/consent/history").body == history
   })
 }
 

@@ -2,7 +2,7 @@
 import json { Json }
 import server/scenarios { Reply, TestClient, as_user }
 import ./main
-import ./plain_book { Problem, Report }
+import ./plain_book { Decision, Problem, Report }
 
 const advisers_setting =
   "ADVISER_TOKENS=rivera:a-long-token-for-rivera,okafor:a-long-token-for-okafor"
@@ -96,6 +96,12 @@ pub fn consent_status(student: Str) -> Text {
   "{shown.text_at("consent")} {shown.int_at("consent_version")}"
 }
 
+// A student's history of consent, as versions, decisions and names.
+pub fn decisions(client: TestClient, student: Str) -> List<(Int, Bool, Text)> {
+  entries = client.get("/students/{student}/consent/history").json_at("entries")
+  json.decode<List<Decision>>(entries).map(entry => (entry.version, entry.granted, entry.by.name))
+}
+
 pub fn version_of(page: Int) -> Int { adviser().get("/pages/{page}").int_at("version") }
 
 // This and `act` send the page's current version, unless they're given another.
@@ -131,6 +137,16 @@ pub fn stage_of(page: Int) -> Text { adviser().get("/pages/{page}").text_at("sta
 pub fn page_status(page: Int) -> Text {
   shown = adviser().get("/pages/{page}")
   "{shown.text_at("stage")} {shown.int_at("version")}"
+}
+
+// The entry of a page's history that has this version, as JSON.
+pub fn history_entry(page: Int, version: Int) -> Text {
+  history = adviser().get("/pages/{page}/history")
+  history.json_at("entries.{history.int_at("entries.size") - version}")
+}
+
+pub fn has_no_layout(entry: Str) -> Bool {
+  not entry.contains(`"content"`) and not entry.contains(`"students"`)
 }
 
 // The stages of the book's eight pages, separated by spaces.

@@ -4,7 +4,8 @@ import server/scenarios { checkpoint, kill, start, stored_rows }
 import ./desk {
   act, adviser, consent_status, expect_load, expect_report, listed_ids, listed_names, load_students,
   new_student, open_desk, open_small_desk, other_adviser, page_status, post_student, put_consent,
-  put_page, put_school_id, refusal, release_small_book, send_sheet, try_sheet, with_server,
+  put_page, put_school_id, refusal, release_small_book, removing, send_sheet, try_sheet,
+  with_server,
 }
 import ./plain_book { Report }
 
@@ -160,7 +161,7 @@ test "a load logs its removals first, and a decision is logged even if it change
     }
 
     expect listed_ids(adviser()).size == 4 and consent_status(cy) == "granted 1"
-    expect_report(send_sheet(adviser(), sheet, "?remove_missing=true"), report)
+    expect_report(send_sheet(adviser(), sheet, removing), report)
     expect put_consent(adviser(), cy, false).int_at("consent_version") == 2
 
     logged = since.log_lines().filter(line => line.contains(" student "))

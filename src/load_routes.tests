@@ -1,8 +1,8 @@
 // Who may send a sheet, the order of its refusals, and retries.
 import server/scenarios { stored_rows }
 import ./desk {
-  adviser, listed_ids, load_students, new_editor, open_desk, refusal, removing, send_sheet,
-  try_sheet, with_server,
+  adviser, listed_ids, load_students, new_editor, open_desk, post_student, refusal, removing,
+  send_sheet, try_sheet, with_server,
 }
 
 with scenarios
@@ -42,5 +42,17 @@ test "a dry run doesn't use up an idempotency key, and a retry of a load gets it
     planned = try_sheet(client, sheet)
     for _ in 0..2 { expect send_sheet(client, sheet).body == planned.body }
     expect planned.json_at("added") == `["7"]` and stored_rows("students").size == 1
+  })
+}
+
+test "a retry of a load gets its first answer, and removes nobody who has joined since" {
+  with_server(() => {
+    (client, _) = (adviser().with_header("idempotency-key", "k"), post_student("Ann", "1"))
+    (cy, sheet) = (post_student("Cy", "3").text_at("id"), "school_id,name | 3,Cy")
+    first = send_sheet(client, sheet, removing)
+    bo = post_student("Bo", "2").text_at("id")
+    expect first.json_at("removed") == `["1"]`
+    expect send_sheet(client, sheet, removing).body == first.body
+      and listed_ids(adviser()) == [cy, bo]
   })
 }

@@ -1,9 +1,9 @@
 import tasks
-import server/scenarios
+import server/scenarios { kill, start }
 import ./desk {
-  act, adviser, approve, consenting_student, load_students, new_editor, new_student, open_desk,
-  open_small_desk, put_page, refusal, release_small_book, send_release, set_book, stage_of,
-  version_of, with_server,
+  act, adviser, approve, consenting_student, has_no_layout, history_entry, load_students,
+  new_editor, new_student, open_desk, open_small_desk, other_adviser, page_status, put_consent,
+  put_page, refusal, release_small_book, send_release, set_book, stage_of, version_of, with_server,
 }
 
 with scenarios
@@ -91,6 +91,46 @@ test "a signoff's entry keeps the page's tags in order, and can be sent back to 
     restored = put_page(editor, 1, students, content: history.text_at("entries.1.content"))
     expect restored.text_at("stage") == "draft" and restored.text_at("content") == "Chess club"
     expect restored.json_at("students") == approved.json_at("students")
+  })
+}
+
+data Approved is Json { content: Text, students: List<Text> }
+
+fn approved_at(version: Int) -> Approved { json.decode<Approved>(history_entry(1, version)) }
+
+test "a signoff's entry outlasts its page's layout, and isn't an appearance" {
+  with_server(() => {
+    (editor, ann) = (open_desk(), consenting_student("Ann"))
+    approve(editor, 1, [ann])
+    expect act(editor, 1, "clear").status() == 200
+    signoff = approved_at(3)
+    expect signoff == Approved { content: "Chess club", students: [ann] }
+    expect [1, 2, 4].all(version => has_no_layout(history_entry(1, version)))
+    expect editor.get("/students/{ann}").int_at("appearances") == 0
+
+    expect put_page(editor, 1, signoff.students, 4, signoff.content).status() == 200
+    expect page_status(1) == "draft 5"
+  })
+}
+
+test "a signoff's entry outlasts the students who are in it, and is kept even if it was blank" {
+  with_server(() => {
+    (editor, ann) = (open_desk(), consenting_student("Ann"))
+    for _ in 0..2 { approve(editor, 1, [ann]) }
+    expect put_consent(adviser(), ann, false).status() == 200
+    expect put_page(editor, 1, [], content: "").status() == 200
+    expect act(editor, 1, "finish").status() == 200
+    expect act(other_adviser(), 1, "signoff").status() == 200
+    expect adviser().delete("/students/{ann}").status() == 204
+    kill()
+    start([])
+
+    expect editor.get("/students/{ann}/consent/history").status() == 404
+    chess_club = Approved { content: "Chess club", students: [ann] }
+    expect approved_at(3) == chess_club and approved_at(6) == chess_club
+    expect approved_at(10) == Approved { content: "", students: [] }
+    expect refusal(put_page(editor, 1, chess_club.students, 10, chess_club.content))
+      == "409 unknown_student"
   })
 }
 
