@@ -28,7 +28,7 @@ pub spec fn reopens_only_for_withdrawals(before: State, after: State, by: Str, a
     identical(after.statuses.row(page), before.statuses.row(page))
       or (after.stage(page) == :draft
         and after.version(page) > before.version(page)
-        and after.status(page).needs_recall == before.status(page).was_sent())
+        and after.status(page).needs_recall == before.status(page).is_at_printer())
   })
     and (every page: Int {
       every version: Int {
@@ -37,7 +37,7 @@ pub spec fn reopens_only_for_withdrawals(before: State, after: State, by: Str, a
             and after.history.row((page, version)) is some(entry)
             and entry.action == :consent_withdrawn
             and entry.stage == :draft
-            and entry.needs_recall == before.status(page).was_sent()
+            and entry.needs_recall == before.status(page).is_at_printer()
             and entry.by.id == by
             and entry.at == at
             and entry.approved is none

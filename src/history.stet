@@ -43,7 +43,7 @@ pub fn record(
   earlier = state.status(page)
 
   // The printer's copy is out of date from when the page reopens until it's released again.
-  needs_recall = earlier.was_sent() and stage != :released
+  needs_recall = earlier.is_at_printer() and stage != :released
   status = Status { stage, version: earlier.version + 1, needs_recall }
   entry = Entry {
     action,

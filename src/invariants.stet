@@ -7,7 +7,7 @@ pub proof fn new_state_is_sound() {
   claim State {}.knows_everyone_tagged()
   claim State {}.is_in_budget()
   claim State {}.has_pages_in_place()
-  claim State {}.has_sent_whole_signatures()
+  claim State {}.has_whole_signatures_at_printer()
   claim State {}.has_only_recalled_copies()
   claim State {}.has_full_history()
   claim State {}.has_true_latest_decisions()
@@ -53,7 +53,7 @@ spec fn State.has_pages_in_place(self) -> Bool {
 }
 
 // The printer never has part of a sheet.
-spec fn State.has_sent_whole_signatures(self) -> Bool {
+spec fn State.has_whole_signatures_at_printer(self) -> Bool {
   every signature: Int {
     every page: Int {
       every other: Int {
@@ -67,6 +67,7 @@ spec fn State.has_sent_whole_signatures(self) -> Bool {
   }
 }
 
+// A copy is superseded only while its page is recalled.
 spec fn State.has_only_recalled_copies(self) -> Bool {
   every page: Int {
     if @superseded.row(page) is not none {
@@ -76,7 +77,7 @@ spec fn State.has_only_recalled_copies(self) -> Bool {
 }
 
 // The printer has whoever was on a page when it was last released, whatever has been done since.
-spec fn remembers_printed(before: State, after: State) -> Bool {
+spec fn remembers_printers_copies(before: State, after: State) -> Bool {
   every page: Int {
     every student: Text {
       after.printer_shows(page, student)

@@ -8,25 +8,22 @@ pub spec fn is_leaver(state: State, rows: [Row], id: Str) -> Bool {
     and student.school_id is some(school_id)
     and (every row in rows { row.school_id != school_id })
     and student.consent != :withdrawn
-    and every page: Int {
-      not state.shows(page, id) and not state.superseded_shows(page, id)
-    }
+    and not state.is_pictured(id)
 }
 
 // The students who aren't in the sheet, and may be removed. No sheet could list someone who has no
-// school id, and a later one could bring a withdrawn student back with an old "yes". Someone who is
-// still pictured has to stay, or their consent could never be withdrawn.
+// school id, and a later one could bring a withdrawn student back with an old "yes".
 pub fn find_leavers(state: State, rows: [Row]) -> List<Text> {
   claim every id: Text { result.has(id) == is_leaver(state, rows, id) }
 
   listed = Set.of(rows.map(row => row.school_id))
-  at_printer = state.superseded_students()
+  superseded_students = state.superseded_students()
   prove every school_id: Text {
     listed.has(school_id) == any row in rows { row.school_id == school_id }
   }
 
   prove every id: Text {
-    if is_leaver(state, rows, id) { not at_printer.has(id) }
+    if is_leaver(state, rows, id) { not superseded_students.has(id) }
   }
 
   state.students.keys_in(:all).filter(id => {
@@ -35,6 +32,6 @@ pub fn find_leavers(state: State, rows: [Row]) -> List<Text> {
       and not listed.has(school_id)
       and student.consent != :withdrawn
       and not state.is_tagged(id)
-      and not at_printer.has(id)
+      and not superseded_students.has(id)
   })
 }

@@ -362,10 +362,11 @@ fn Run.compare_details(self) {
   }
 
   for member in @book.roster {
-    (shown, sent) = (@editor.get("/students/{member.id}"), @book.pages_sent_with(member.id))
+    (shown, at_printer) =
+      (@editor.get("/students/{member.id}"), @book.pages_at_printer_with(member.id))
     expect shown.json_at("pages") == json.encode(@book.pages_with(member.id))
     expect shown.json_at("recalled_pages")
-      == json.encode(sent.filter(page => @book.sheets[page].needs_recall()))
+      == json.encode(at_printer.filter(page => @book.sheets[page].needs_recall()))
     expect @list<Decision>("/students/{member.id}/consent/history", "entries")
       == member.decisions.reversed()
   }

@@ -22,12 +22,12 @@ pub data Event is Json {
   students: List<Text>? = none,
 }
 
-// A page is its content and tags, the tags that it had when it was last sent to the printer, and
-// its history. All else about it is worked out from those.
+// A page is its content and tags, the tags on the printer's copy, and its history. All else about
+// it is worked out from those.
 pub data Sheet {
   content: Text = "",
   tags: List<Text> = [],
-  sent_tags: List<Text> = [],
+  tags_at_printer: List<Text> = [],
   events: List<Event> = [],
 }
 
@@ -121,8 +121,8 @@ pub fn Book.pages_with(self, id: Str) -> List<Int> {
   numbers(1, last_page).filter(page => @sheets[page].tags.has(id))
 }
 
-pub fn Book.pages_sent_with(self, id: Str) -> List<Int> {
-  numbers(1, last_page).filter(page => @sheets[page].sent_tags.has(id))
+pub fn Book.pages_at_printer_with(self, id: Str) -> List<Int> {
+  numbers(1, last_page).filter(page => @sheets[page].tags_at_printer.has(id))
 }
 
 pub fn Book.position(self, id: Str) -> Int? { @roster.find_where(member => member.id == id) }
@@ -241,7 +241,7 @@ pub fn Book.release(edit self, signature: Int) -> Refusals {
   if waiting.is_empty() { return ["409 already_released"] }
   if @unready(pages).size > 0 or @short().size > 0 { return ["409 release_blocked"] }
   for page in waiting {
-    @sheets[page].sent_tags = @sheets[page].tags
+    @sheets[page].tags_at_printer = @sheets[page].tags
     @sheets[page].log("released", :released, the_adviser)
   }
 
@@ -284,7 +284,7 @@ pub fn Book.set_consent(edit self, id: Str, granted: Bool, seen: Int?) -> Refusa
 
 pub fn Book.remove_member(edit self, id: Str) -> Refusals {
   at = @position(id) else return ["404 not_found"]
-  if @pages_with(id).size > 0 or @pages_sent_with(id).size > 0 { return ["409 still_tagged"] }
+  if @pages_with(id).size > 0 or @pages_at_printer_with(id).size > 0 { return ["409 still_tagged"] }
   @roster.remove(at)
   []
 }

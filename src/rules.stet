@@ -50,15 +50,17 @@ pub State is saved_state.Stored {
     )
     proved require kept_release
 
-    kept_printed =
-      tx.keeps_rule("what the printer has doesn't change unnoticed", keeps_printed(before, after))
-    proved require kept_printed
-
-    kept_copies = tx.keeps_rule(
-      "the printer's copy of a page is remembered until its next release",
-      keeps_copies(before, after),
+    kept_pages_at_printer = tx.keeps_rule(
+      "what the printer has doesn't change unnoticed",
+      keeps_pages_at_printer(before, after),
     )
-    proved require kept_copies
+    proved require kept_pages_at_printer
+
+    kept_superseded_copies = tx.keeps_rule(
+      "the printer's copy of a page is remembered until its next release",
+      keeps_superseded_copies(before, after),
+    )
+    proved require kept_superseded_copies
 
     kept_consent = tx.keeps_rule(
       "only a draft shows a student who doesn't consent",
@@ -106,9 +108,15 @@ pub State is saved_state.Stored {
 
       proved require if before.is_in_budget() { after.is_in_budget() }
       proved require if before.has_pages_in_place() { after.has_pages_in_place() }
-      proved require if before.has_sent_whole_signatures() { after.has_sent_whole_signatures() }
+      proved require if before.has_whole_signatures_at_printer() {
+        after.has_whole_signatures_at_printer()
+      }
+
       proved require if before.has_only_recalled_copies() { after.has_only_recalled_copies() }
-      proved require if before.has_only_recalled_copies() { remembers_printed(before, after) }
+      proved require if before.has_only_recalled_copies() {
+        remembers_printers_copies(before, after)
+      }
+
       proved require if before.has_full_history() { after.has_full_history() }
       proved require if before.has_true_latest_decisions() { after.has_true_latest_decisions() }
       proved require if before.has_distinct_school_ids() { after.has_distinct_school_ids() }
@@ -169,7 +177,7 @@ fn has_released_signature(state: State, page: Int) -> Bool {
       .all(other => state.stage(other) == :released)
 }
 
-fn keeps_printed(before: State, after: State) -> Bool {
+fn keeps_pages_at_printer(before: State, after: State) -> Bool {
   after.layouts.all_changes(before.layouts, (page, _, _) => before.stage(page) != :released)
     and after.statuses.all_changes(before.statuses, (page, _, _) => {
       (earlier, later) = (before.status(page), after.status(page))
@@ -182,13 +190,13 @@ fn keeps_printed(before: State, after: State) -> Bool {
     and (after.binding.signature_size == before.binding.signature_size or not before.is_printing())
 }
 
-fn keeps_copies(before: State, after: State) -> Bool {
+fn keeps_superseded_copies(before: State, after: State) -> Bool {
   after.layouts.all_changes(before.layouts, (page, _, _) => {
     not before.status(page).needs_recall or after.superseded.has(page)
   })
     and after.superseded.all_changes(before.superseded, (page, earlier, later) => {
-      sent = later else return after.stage(page) == :released
-      earlier is none and before.status(page).needs_recall and sent == before.layout(page)
+      printers_copy = later else return after.stage(page) == :released
+      earlier is none and before.status(page).needs_recall and printers_copy == before.layout(page)
     })
     and after.statuses.all_changes(before.statuses, (page, _, _) => {
       after.stage(page) != :released or not after.superseded.has(page)
@@ -218,12 +226,12 @@ fn removes_nobody_pictured(before: State, after: State) -> Bool {
     return true
   }
 
-  // This saves searching the printer's copies for each of the students that a load removes.
-  at_printer = after.superseded_students()
+  // This saves searching the superseded copies for each of the students that a load removes.
+  superseded_students = after.superseded_students()
   after.students.all_changes(before.students, (id, _, _) => {
     after.students.has(id)
       or (not after.is_tagged(id)
-        and (not at_printer.has(id) or after.recalled_pages_showing(id).is_empty()))
+        and (not superseded_students.has(id) or after.recalled_pages_showing(id).is_empty()))
   })
 }
 

@@ -1,5 +1,5 @@
 // The stored data. Each change is synced to disk before its response is sent.
-part invariants, rules
+part invariants, printer, rules
 
 import error
 import json { Json }
@@ -100,13 +100,6 @@ pub type Stage = empty | draft | finished | signed_off | released
 // `version` counts the page's changes, and never goes back, even if the page is cleared.
 pub data Status { stage: Stage = :empty, version: Int = 0, needs_recall: Bool = false }
 
-// Whether the printer has been sent some version of the page.
-pub fn Status.was_sent(self) -> Bool {
-  claim result == if @needs_recall { true } else { @stage is :released }
-
-  @stage == :released or @needs_recall
-}
-
 pub type Action =
   | laid_out
   | cleared
@@ -147,7 +140,7 @@ pub type State {
   pub layouts: store.Table<Int, Layout, store.InMemory, LayoutIndexes> = store.Table(),  // by page
   pub statuses: store.Table<Int, Status> = store.Table(),                                // by page
 
-  // By page: what the printer has of a recalled page, once its layout has been replaced or cleared.
+  // By page: the printer's copy, but only once the page has been edited or cleared (printer.stet).
   // It's usually tiny, and an index would slow a release, which may remove a signature's worth.
   pub superseded: store.Table<Int, Layout> = store.Table(),
 
@@ -247,73 +240,6 @@ pub fn State.is_tagged(self, student: Str) -> Bool {
   not @pages_showing(student).is_empty()
 }
 
-// Whether the printer has a copy of the page, be it current or recalled.
-pub spec fn State.is_at_printer(self, page: Int) -> Bool {
-  @statuses.row(page) is some(status) and (status.stage == :released or status.needs_recall)
-}
-
-// Whether the student is tagged on the printer's copy of the page, which a draft may differ from.
-pub spec fn State.printer_shows(self, page: Int, student: Str) -> Bool {
-  @is_at_printer(page)
-    and if @superseded.row(page) is some(sent) {
-      sent.students.has(student)
-    } else {
-      @shows(page, student)
-    }
-}
-
-// The recalled pages on which the printer has the student, in order.
-pub fn State.recalled_pages_showing(self, student: Str) -> List<Int> {
-  claim every page: Int {
-    result.has(page) == (@status(page).needs_recall and @printer_shows(page, student))
-  }
-
-  intact = @pages_showing(student).filter(page => not @superseded.has(page))
-  reworked = @superseded.keys_in(:all)
-    .filter(page => @superseded.read(page, sent => sent.students.has(student)) == true)
-  prove every page: Int {
-    reworked.has(page) == (@superseded.row(page) is some(sent) and sent.students.has(student))
-  }
-
-  prove every page: Int {
-    intact.has(page) == (@superseded.row(page) is none and @shows(page, student))
-  }
-
-  (intact + reworked).filter(page => @status(page).needs_recall).sorted()
-}
-
-pub spec fn State.superseded_shows(self, page: Int, student: Str) -> Bool {
-  @superseded.row(page) is some(sent) and sent.students.has(student)
-}
-
-// Everyone whom the printer has on a recalled page that has since been edited or cleared. This
-// reads those copies once, where `recalled_pages_showing` reads them all for each student.
-pub fn State.superseded_students(self) -> Set<Text> {
-  claim every id: Text {
-    result.has(id) == any page: Int { @superseded_shows(page, id) }
-  }
-
-  var ids = Set<Text>()
-  pages = @superseded.keys_in(:all)
-  for done, page in pages {
-    invariant every id: Text {
-      if ids.has(id) {
-        any other: Int { @superseded_shows(other, id) }
-      }
-    }
-
-    invariant every id: Text {
-      every i in 0..done {
-        if @superseded_shows(pages[i], id) { ids.has(id) }
-      }
-    }
-
-    if @superseded.get(page) is some(sent) { ids.extend(sent.students) }
-  }
-
-  ids
-}
-
 // Every spread has a page within the budget.
 pub spec fn State.has_spreads_within(self, budget: Int) -> Bool {
   every number: Int {
@@ -328,22 +254,18 @@ pub spec fn State.has_pages_within(self, budget: Int) -> Bool {
   }
 }
 
-// Whether all that has been started or sent is within the budget of `binding`.
+// Whether all that has been started or is at the printer is within the budget of `binding`.
 pub fn State.fits(self, binding: Binding) -> Bool {
   claim result
     == (@has_spreads_within(binding.page_budget) and @has_pages_within(binding.page_budget))
 
-  prove every (page, status) in @statuses.entries() { @is_at_printer(page) == status.was_sent() }
+  prove every (page, status) in @statuses.entries() {
+    @is_at_printer(page) == status.is_at_printer()
+  }
+
   @spreads.keys_in(:all).all(number => binding.has_spread(number))
     and @layouts.keys_in(:all).all(page => binding.has_page(page))
     and @statuses.all()
       .to_list()
-      .all(((page, status)) => binding.has_page(page) or not status.was_sent())
-}
-
-// Whether the printer has been sent anything.
-pub fn State.is_printing(self) -> Bool {
-  claim result == any page: Int { @is_at_printer(page) }
-
-  @statuses.all().values().any(status => status.was_sent())
+      .all(((page, status)) => binding.has_page(page) or not status.is_at_printer())
 }

@@ -137,7 +137,7 @@ test "a signature is released whole, and only if nobody is short" {
   expect broken_rule(before, adviser_role, state => state.release_first()) == rule
 }
 
-const printed_rule = "what the printer has doesn't change unnoticed"
+const at_printer_rule = "what the printer has doesn't change unnoticed"
 
 test "a released page isn't edited, and its signature isn't resized" {
   broken = broken_rule(first_signature_at(:released), adviser_role, state => if each(true, false) {
@@ -147,20 +147,20 @@ test "a released page isn't edited, and its signature isn't resized" {
     state.binding = Binding { page_budget: 4, signature_size: 4 }
   })
 
-  expect broken == printed_rule
+  expect broken == at_printer_rule
 }
 
 test "a released page reopens only for an adviser, and only with a recall flag" {
   before = first_signature_at(:released)
   expect broken_rule(before, adviser_role, state => state.move(1, :draft, true)) is none
   expect broken_rule(before, editor_role, state => state.move(1, :draft, true)) == signoff_rule
-  expect broken_rule(before, adviser_role, state => state.move(1, :draft)) == printed_rule
+  expect broken_rule(before, adviser_role, state => state.move(1, :draft)) == at_printer_rule
 }
 
 test "a recall flag isn't dropped before a release" {
   var before = small_book()
   before.move(1, :draft, needs_recall: true)
-  expect broken_rule(before, adviser_role, state => state.move(1, :finished)) == printed_rule
+  expect broken_rule(before, adviser_role, state => state.move(1, :finished)) == at_printer_rule
 }
 
 // Page 2 was released with Bo on it. It has been recalled, and is now a draft without him.

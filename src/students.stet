@@ -88,25 +88,19 @@ pub fn set_minimum(edit state: State, tx: Tx, id: Str, minimum: Minimum?) {
   }
 }
 
-// A student who is still pictured has to stay, or their consent could never be withdrawn.
 pub fn remove(edit state: State, tx: Tx, id: Str) {
-  claim succeeds
-    == (may_change(old state, tx, id) and every page: Int {
-      not state.shows(page, id)
-        and not (state.status(page).needs_recall and state.printer_shows(page, id))
-    })
-
+  claim succeeds == (may_change(old state, tx, id) and not (old state).is_pictured(id))
   claim if succeeds {
     not state.students.has(id) and state.students.differs_only_at((old state).students, id)
   }
 
   access.check_adviser(tx)
   _ = error.found(state.students.get(id))
-  if not state.pages_showing(id).is_empty() {
+  if state.is_tagged(id) {
     fail error.conflict("The student is still tagged on a page.", code: "still_tagged")
   }
 
-  if not state.recalled_pages_showing(id).is_empty() {
+  if not state.superseded_pages_showing(id).is_empty() {
     fail error.conflict(
       "The printer still has the student on a recalled page.",
       code: "still_tagged",
