@@ -58,9 +58,20 @@ pub spec fn reopens_only_for_withdrawals(before: State, after: State, by: Str, a
     }
 }
 
-// `seen` is the consent version that the caller gave. It only matters after a withdrawal, which
-// mustn't be replaced by someone who doesn't know of it.
-pub fn grant(edit state: State, tx: Tx, id: Str, seen: Int?) {
+// Grants or withdraws consent, and logs that even if it changes nothing. `seen` is the consent
+// version that the caller gave. It only matters for a grant after a withdrawal, which mustn't be
+// replaced by someone who doesn't know of it.
+pub fn decide(edit state: State, edit tx: Tx, id: Str, granted: Bool, seen: Int?) {
+  if granted {
+    grant(edit state, tx, id, seen)
+    tx.log_after_commit("granted consent for student {id}")
+  } else {
+    withdraw(edit state, tx, id)
+    tx.log_after_commit("withdrew consent for student {id}")
+  }
+}
+
+fn grant(edit state: State, tx: Tx, id: Str, seen: Int?) {
   claim succeeds
     == (tx.role >= access.adviser_role
       and (old state).students.row(id) is some(earlier)
@@ -82,7 +93,7 @@ pub fn grant(edit state: State, tx: Tx, id: Str, seen: Int?) {
   if student.consent != :granted { record(edit state, tx, id, :granted) }
 }
 
-pub fn withdraw(edit state: State, tx: Tx, id: Str) {
+fn withdraw(edit state: State, tx: Tx, id: Str) {
   // An adviser's withdrawal is never refused.
   claim succeeds == (tx.role >= access.adviser_role and (old state).students.has(id))
   claim if succeeds { not state.consents(id) }
@@ -130,14 +141,6 @@ pub fn withdraw(edit state: State, tx: Tx, id: Str) {
     }
 
     history.record(edit state, tx, page, :consent_withdrawn, :draft, student: id)
-  }
-}
-
-pub fn log_decision(edit tx: Tx, id: Str, granted: Bool) {
-  if granted {
-    tx.log_after_commit("granted consent for student {id}")
-  } else {
-    tx.log_after_commit("withdrew consent for student {id}")
   }
 }
 

@@ -126,10 +126,7 @@ fn remove_leavers(edit state: State, edit tx: Tx, leavers: [Text]) {
     }
   }
 
-  for id in leavers {
-    students.erase(edit state, id)
-    students.log_removal(edit tx, id)
-  }
+  for id in leavers { students.erase(edit state, edit tx, id) }
 }
 
 fn load_listings(edit state: State, edit tx: Tx, listings: [Listing]) {
@@ -154,7 +151,7 @@ fn load_listings(edit state: State, edit tx: Tx, listings: [Listing]) {
 
     if listing.answer != :blank and effect_of(listing.answer, current) != :held {
       spec enrolled = state
-      decide(edit state, edit tx, id, granted: listing.answer == :yes)
+      apply_answer(edit state, edit tx, id, granted: listing.answer == :yes)
       proof parts_add_up(old state, enrolled, state, tx.user_id, tx.now)
     }
   }
@@ -175,7 +172,7 @@ fn enroll(edit state: State, edit tx: Tx, listing: Listing) -> Text {
 }
 
 // Does what the adviser's own request would, if it named no version.
-fn decide(edit state: State, edit tx: Tx, id: Str, granted: Bool) {
+fn apply_answer(edit state: State, edit tx: Tx, id: Str, granted: Bool) {
   // These four are `only_decides`. As one claim, they're too much for a single search of the
   // prover's, since this is where they're proved from the code.
   claim if succeeds { removes_nobody(old state, state) }
@@ -191,11 +188,5 @@ fn decide(edit state: State, edit tx: Tx, id: Str, granted: Bool) {
 
   claim changes_only_consent(old state, state, id)
 
-  if granted {
-    consent.grant(edit state, tx, id, seen: none)
-  } else {
-    consent.withdraw(edit state, tx, id)
-  }
-
-  consent.log_decision(edit tx, id, granted)
+  consent.decide(edit state, edit tx, id, granted, seen: none)
 }

@@ -27,10 +27,10 @@ pub fn add_routes(edit router: http.Router<Text>) {
 
 data Mode is http.Query { dry_run: Bool = false, remove_missing: Bool = false }
 
-// `Mode` ignores other names, so a misspelt dry run would really load the sheet.
-fn check_query_names(request: Request) {
-  if not query.has_only(request, ["dry_run", "remove_missing"]) {
-    fail error.bad_request("The only query parameters are dry_run and remove_missing.")
+Mode is query.Parameters {
+  names = ["dry_run", "remove_missing"]
+  fn refusal() -> error.Error {
+    error.bad_request("The only query parameters are dry_run and remove_missing.")
   }
 }
 
@@ -45,8 +45,13 @@ fn refuse(bad: BadSheet) -> Response {
   http.json(400, json.encode(Refusal { problems: bad.problems }))
 }
 
-fn load_sheet(adviser: Adviser, request: Request, mode: Mode, body: http.Body) -> Response {
-  check_query_names(request)
+fn load_sheet(
+  adviser: Adviser,
+  request: Request,
+  mode: Mode,
+  _: query.Only<Mode>,
+  body: http.Body,
+) -> Response {
   rows = request.compute(() => sheet.read(body.bytes))
   if mode.dry_run {
     return database.read(request, state => {

@@ -6,6 +6,7 @@ import server/http { Request, Response, SignedIn }
 import server/verbs { Verbs }
 import ./access { Adviser }
 import ./pages
+import ./paging { Cursor, entries_per_reply }
 import ./query { NoQuery }
 import ./state {
   Action, Author, Consent, Content, database, Entry, Layout, Note, Stage, State, Status, Tags,
@@ -78,9 +79,6 @@ data EntryView is Json {
 }
 
 data HistoryView is Json { entries: List<EntryView>, next: Text? }
-pub data Cursor is http.Query { from: Text = "" }
-
-pub const entries_per_reply = 100
 
 // The newest entry comes first.
 fn show_history(_: SignedIn<Text>, request: Request, number: Int, cursor: Cursor) -> HistoryView {

@@ -6,7 +6,7 @@ import server/verbs { Verbs }
 import ./access { Adviser }
 import ./consent
 import ./coverage { Shortfall }
-import ./page_routes { Cursor, entries_per_reply }
+import ./paging { Cursor, entries_per_reply }
 import ./query { NoQuery }
 import ./state {
   Author, Consent, Decision, database, Minimum, Name, Recorded, SchoolId, State, Student,
@@ -176,13 +176,7 @@ fn set_consent(
 ) -> Response {
   seen = if decision.granted { decision.seen_version() } else { none }
   database.write(request, adviser, (state, tx) => {
-    if decision.granted {
-      consent.grant(edit state, tx, id, seen)
-    } else {
-      consent.withdraw(edit state, tx, id)
-    }
-
-    consent.log_decision(edit tx, id, decision.granted)
+    consent.decide(edit state, edit tx, id, decision.granted, seen)
     http.json_of(200, student_view(state, id))
   })
 }
@@ -211,8 +205,7 @@ fn clear_minimum(adviser: Adviser, _: NoQuery, request: Request, id: Str) -> Res
 
 fn remove(adviser: Adviser, _: NoQuery, request: Request, id: Str) -> Response {
   database.write(request, adviser, (state, tx) => {
-    students.remove(edit state, tx, id)
-    students.log_removal(edit tx, id)
+    students.remove(edit state, edit tx, id)
     http.empty(204)
   })
 }

@@ -88,8 +88,8 @@ pub fn set_minimum(edit state: State, tx: Tx, id: Str, minimum: Minimum?) {
   }
 }
 
-pub fn remove(edit state: State, tx: Tx, id: Str) {
-  claim succeeds == (may_change(old state, tx, id) and not (old state).is_pictured(id))
+pub fn remove(edit state: State, edit tx: Tx, id: Str) {
+  claim succeeds == (may_change(old state, old tx, id) and not (old state).is_pictured(id))
   claim if succeeds {
     not state.students.has(id) and state.students.differs_only_at((old state).students, id)
   }
@@ -107,13 +107,12 @@ pub fn remove(edit state: State, tx: Tx, id: Str) {
     )
   }
 
-  erase(edit state, id)
+  erase(edit state, edit tx, id)
 }
 
 // The caller has to have checked that the student isn't pictured, as `State.rules` will.
-pub fn erase(edit state: State, id: Str) {
+pub fn erase(edit state: State, edit tx: Tx, id: Str) {
   state.students.remove(id)
   _ = state.past_decisions.remove_range(:under(id))
+  tx.log_after_commit("removed student {id}")
 }
-
-pub fn log_removal(edit tx: Tx, id: Str) { tx.log_after_commit("removed student {id}") }
