@@ -96,30 +96,18 @@ fn grant(edit state: State, tx: Tx, id: Str, seen: Int?) {
 fn withdraw(edit state: State, tx: Tx, id: Str) {
   // An adviser's withdrawal is never refused.
   claim succeeds == (tx.role >= access.adviser_role and (old state).students.has(id))
+  claim if fails { identical(state, old state) }
   claim if succeeds { not state.consents(id) }
   claim changes_only_consent(old state, state, id)
-
-  // Every page that shows the student reopens, and no others do.
-  claim if succeeds and (old state).consents(id) {
-    every page: Int {
-      if (old state).shows(page, id) { state.stage(page) == :draft }
-    }
-  }
-
-  claim every page: Int {
-    if not (old state).shows(page, id) { state.status(page) == (old state).status(page) }
-  }
 
   claim if succeeds {
     reopens_only_for_withdrawals(old state, state, tx.user_id, tx.now)
   }
 
-  // Those that were released are flagged for recall, and no flag is lost.
+  // That goes by who ends up `withdrawn`. This adds that the student's pages really do reopen.
   claim if succeeds and (old state).consents(id) {
     every page: Int {
-      earlier = (old state).status(page)
-      is_recalled = earlier.stage == :released and (old state).shows(page, id)
-      state.status(page).needs_recall == (earlier.needs_recall or is_recalled)
+      if (old state).shows(page, id) { state.stage(page) == :draft }
     }
   }
 
@@ -129,6 +117,8 @@ fn withdraw(edit state: State, tx: Tx, id: Str) {
   record(edit state, tx, id, :withdrawn)
   pages = state.pages_showing(id)
   for done, page in pages {
+    // Each page so far has a new version. The prover is slow to find that by itself.
+    invariant every i in 0..done { state.version(pages[i]) > (old state).version(pages[i]) }
     invariant every i in done..pages.size {
       identical(state.statuses.row(pages[i]), (old state).statuses.row(pages[i]))
     }

@@ -2,8 +2,8 @@
 // has every change prove that it stays so. None of this runs.
 part of state
 
-pub proof fn new_state_is_sound() {
-  claim State {}.is_sound()
+pub proof fn new_state_meets_every_invariant() {
+  claim State {}.has_consent_outside_drafts()
   claim State {}.knows_everyone_tagged()
   claim State {}.is_in_budget()
   claim State {}.has_pages_in_place()
@@ -16,7 +16,7 @@ pub proof fn new_state_is_sound() {
 }
 
 // Whoever is pictured on a page that has left its editors' hands consents to it.
-spec fn State.is_sound(self) -> Bool {
+spec fn State.has_consent_outside_drafts(self) -> Bool {
   every page: Int {
     every student: Text {
       if @shows(page, student) and @stage(page) != :draft { @consents(student) }

@@ -2,8 +2,8 @@
 import json { Json }
 import server/scenarios { Reply, TestClient, kill, start }
 import ./desk {
-  act, adviser, new_editor, new_student, put_consent, put_page, put_school_id, refusal,
-  send_release, send_sheet, set_book, start_spread, with_server,
+  act, adviser, new_editor, new_student, put_consent, put_page, put_school_id, refusal, removing,
+  send_release, send_sheet, set_book, start_spread, try_sheet, with_server,
 }
 import ./plain_book {
   Book, Consent, Decision, Event, facing_pages, last_page, Line, Member, Move, Refusals, Report,
@@ -13,7 +13,7 @@ import ./plain_book {
 with scenarios
 
 // Some of these lie outside the budget, whatever it is.
-type Page = Int where 1 <= it <= last_page
+type PageNumber = Int where 1 <= it <= last_page
 type Spread = Int where 0 <= it <= 4
 type Signature = Int where 1 <= it <= 4
 type Small = Int where 0 <= it <= 2
@@ -49,11 +49,11 @@ table Shape    | budget: Int | size: Int {
 }
 
 type Step =
-  | lay_out(Role, Page, Cast)
-  | move(Role, Page, Move)
-  | stale(Page, Move?)  // with the version before the page's own, and none for a layout
-  | approve_all         // This brings a release within reach.
-  | restore(Page)       // Sends back what the page's first signoff approved.
+  | lay_out(Role, PageNumber, Cast)
+  | move(Role, PageNumber, Move)
+  | stale(PageNumber, Move?)  // with the version before the page's own, and none for a layout
+  | approve_all               // This brings a release within reach.
+  | restore(PageNumber)       // Sends back what the page's first signoff approved.
   | release(Signature)
   | rework(Signature, Cast)        // Reopens that signature's first page, and gives it other tags.
   | consent(Pupil, Bool, Offset?)  // with a version that's this far from the pupil's own, or none
@@ -84,7 +84,7 @@ fn expect_outcome(reply: Reply, refusals: Refusals, success: Int = 200) {
 }
 
 fn Run.id(self, pupil: Pupil) -> Text { @ids[Int(pupil)] }
-fn Run.version(self, page: Int) -> Int { @book.sheets[page].events.size }
+fn Run.version(self, page: Int) -> Int { @book.pages[page].events.size }
 
 fn Run.client(self, role: Role) -> TestClient {
   if role == :editor { @editor } else { adviser() }
@@ -111,7 +111,7 @@ fn Run.move(edit self, role: Role, page: Int, version: Int, move: Move) {
 }
 
 fn Run.move_from(edit self, stage: Stage, role: Role, page: Int, move: Move) {
-  if @book.sheets[page].stage() == stage { @move(role, page, @version(page), move) }
+  if @book.pages[page].stage() == stage { @move(role, page, @version(page), move) }
 }
 
 fn Run.configure(edit self, budget: Int, size: Int, minimum: Int) {
@@ -153,26 +153,18 @@ fn Run.load(edit self, rows: [(Badge, Pupil, Bool?)], remove_missing: Bool) {
     sheet.add(" | {line.school_id},{line.name},{consent}")
   }
 
-  (query, dry_query) = if remove_missing {
-    ("?remove_missing=true", "?remove_missing=true&dry_run=true")
-  } else {
-    ("", "?dry_run=true")
-  }
-
-  planned = send_sheet(adviser(), sheet, dry_query)
+  query = if remove_missing { removing } else { "" }
+  planned = try_sheet(adviser(), sheet, remove_missing)
   @compare()
   reply = send_sheet(adviser(), sheet, query)
   expect reply.status() == planned.status() and reply.body == planned.body
-  if lines.is_empty() {
-    expect refusal(reply) == "400 bad_request"
-    return
+  refusals = @book.load_refusals(lines)
+  expect_outcome(reply, refusals)
+  if refusals == ["400 bad_sheet"] {
+    expect reply.json_at("problems") == json.encode(@book.problems(lines))
   }
 
-  problems = @book.problems(lines)
-  if not problems.is_empty() {
-    expect refusal(reply) == "400 bad_sheet" and reply.json_at("problems") == json.encode(problems)
-    return
-  }
+  if not refusals.is_empty() { return }
 
   roster = @list<ShownStudent>("/students", "students")
   report = @book.load(lines, remove_missing, school_id => {
@@ -192,13 +184,13 @@ fn Run.take_step(edit self, step: Step) {
     :stale(page, some(move)) => @move(:adviser, page, @version(page) - 1, move)
     :stale(page, none) => @lay_out(:editor, page, @version(page) - 1, [])
     :approve_all => for page in 1..=@book.budget {
-      if @book.sheets[page].stage() == :empty { @lay_out(:editor, page, @version(page), []) }
+      if @book.pages[page].stage() == :empty { @lay_out(:editor, page, @version(page), []) }
       @move_from(:draft, :editor, page, :finish)
       @move_from(:finished, :adviser, page, :signoff)
     }
     :restore(page) => {
       signoff =
-        @book.sheets[page].events.first_where(event => event.stage == :signed_off) else return
+        @book.pages[page].events.first_where(event => event.stage == :signed_off) else return
       (content, tags) =
         (signoff.content else panic("no content"), signoff.students else panic("no tags"))
       @put(:editor, page, @version(page), content, tags)
@@ -254,7 +246,7 @@ fn Run.take_step(edit self, step: Step) {
     :strip_from(first) => for spread in first..=4 {
       for page in facing_pages(spread) {
         @move_from(:released, :adviser, page, :reopen)
-        if @book.sheets[page].stage() != :empty { @move(:editor, page, @version(page), :clear) }
+        if @book.pages[page].stage() != :empty { @move(:editor, page, @version(page), :clear) }
       }
 
       @take_step(:remove_spread(spread))
@@ -288,19 +280,19 @@ fn Run.list<T: Json + Owned>(self, path: Str, field: Str) -> List<T> {
 }
 
 fn shown_page(book: Book, number: Int) -> ShownPage {
-  sheet = book.sheets[number]
+  page = book.pages[number]
   ShownPage {
     number,
-    version: sheet.events.size,
-    stage: sheet.stage(),
-    needs_recall: sheet.needs_recall(),
+    version: page.events.size,
+    stage: page.stage(),
+    needs_recall: page.needs_recall(),
   }
 }
 
-fn status_of(book: Book, pages: [Int]) -> Text {
-  released = pages.count(page => book.sheets[page].stage() == :released)
+fn signature_status(book: Book, pages: [Int]) -> Text {
+  released = pages.count(page => book.pages[page].stage() == :released)
   if released == pages.size { return "released" }
-  if pages.any(page => book.sheets[page].was_ever_released()) { return "recalled" }
+  if pages.any(page => book.pages[page].was_ever_released()) { return "recalled" }
   if book.unready(pages).is_empty() { "signed_off" } else { "in_progress" }
 }
 
@@ -309,7 +301,12 @@ fn Run.compare(self) {
   var signatures = List<ShownSignature>(), recalls = List<ShownRecall>()
   for i, numbers in @book.signatures() {
     pages = numbers.map(page => shown_page(@book, page))
-    signatures.push(ShownSignature { number: i + 1, status: status_of(@book, numbers), pages })
+    signatures.push(ShownSignature {
+      number: i + 1,
+      status: signature_status(@book, numbers),
+      pages,
+    })
+
     for page in pages.filter(page => page.needs_recall) {
       recalls.push(ShownRecall { page: page.number, signature: i + 1, stage: page.stage })
     }
@@ -347,12 +344,12 @@ fn Run.compare_details(self) {
   }
 
   expect @list<ShownSpread>("/spreads", "spreads") == spreads
-  for page, sheet in @book.sheets {
-    if sheet.events.is_empty() { continue }
-    expect @list<Event>("/pages/{page}/history", "entries") == sheet.events.reversed()
-    if page > @book.budget { continue }
-    tagged = @book.roster.filter(member => sheet.tags.has(member.id))
-    expect @list<ShownTag>("/pages/{page}", "students").sorted_by(tag => tag.id[..])
+  for number, page in @book.pages {
+    if page.events.is_empty() { continue }
+    expect @list<Event>("/pages/{number}/history", "entries") == page.events.reversed()
+    if number > @book.budget { continue }
+    tagged = @book.roster.filter(member => page.tags.has(member.id))
+    expect @list<ShownTag>("/pages/{number}", "students").sorted_by(tag => tag.id[..])
       == tagged.map(member => ShownTag {
         id: member.id,
         name: member.name,
@@ -366,7 +363,7 @@ fn Run.compare_details(self) {
       (@editor.get("/students/{member.id}"), @book.pages_at_printer_with(member.id))
     expect shown.json_at("pages") == json.encode(@book.pages_with(member.id))
     expect shown.json_at("recalled_pages")
-      == json.encode(at_printer.filter(page => @book.sheets[page].needs_recall()))
+      == json.encode(at_printer.filter(page => @book.pages[page].needs_recall()))
     expect @list<Decision>("/students/{member.id}/consent/history", "entries")
       == member.decisions.reversed()
   }

@@ -24,18 +24,18 @@ pub data Event is Json {
 
 // A page is its content and tags, the tags on the printer's copy, and its history. All else about
 // it is worked out from those.
-pub data Sheet {
+pub data Page {
   content: Text = "",
   tags: List<Text> = [],
   tags_at_printer: List<Text> = [],
   events: List<Event> = [],
 }
 
-pub fn Sheet.stage(self) -> Stage { @events.last()?.stage else :empty }
-pub fn Sheet.was_ever_released(self) -> Bool { @events.any(event => event.stage == :released) }
-pub fn Sheet.needs_recall(self) -> Bool { @was_ever_released() and @stage() != :released }
+pub fn Page.stage(self) -> Stage { @events.last()?.stage else :empty }
+pub fn Page.was_ever_released(self) -> Bool { @events.any(event => event.stage == :released) }
+pub fn Page.needs_recall(self) -> Bool { @was_ever_released() and @stage() != :released }
 
-fn Sheet.log(edit self, action: Str, stage: Stage, by: Str, take student: Text? = none) {
+fn Page.log(edit self, action: Str, stage: Stage, by: Str, take student: Text? = none) {
   needs_recall = @was_ever_released() and stage != :released
   version = @events.size + 1
   var event = Event { version, action, stage, needs_recall, by: Person { name: by }, student }
@@ -91,7 +91,7 @@ pub data Book {
   minimum: Int = 0,
   roster: List<Member> = [],
   spreads: Set<Int> = Set(),
-  sheets: List<Sheet> = List.filled(last_page + 1, Sheet {}),  // by page, so the first is unused
+  pages: List<Page> = List.filled(last_page + 1, Page {}),  // by page, so the first is unused
 }
 
 fn reasons(candidates: [(Bool, Str)]) -> Refusals {
@@ -118,11 +118,11 @@ pub fn Book.signatures(self) -> List<List<Int>> {
 }
 
 pub fn Book.pages_with(self, id: Str) -> List<Int> {
-  numbers(1, last_page).filter(page => @sheets[page].tags.has(id))
+  numbers(1, last_page).filter(page => @pages[page].tags.has(id))
 }
 
 pub fn Book.pages_at_printer_with(self, id: Str) -> List<Int> {
-  numbers(1, last_page).filter(page => @sheets[page].tags_at_printer.has(id))
+  numbers(1, last_page).filter(page => @pages[page].tags_at_printer.has(id))
 }
 
 pub fn Book.position(self, id: Str) -> Int? { @roster.find_where(member => member.id == id) }
@@ -141,16 +141,16 @@ pub fn Book.short(self) -> List<Short> {
 }
 
 pub fn Book.unready(self, pages: [Int]) -> List<Int> {
-  pages.filter(page => @sheets[page].stage() is :empty | :draft | :finished)
+  pages.filter(page => @pages[page].stage() is :empty | :draft | :finished)
 }
 
 pub fn Book.configure(edit self, budget: Int, size: Int, minimum: Int) -> Refusals {
   cuts_page = numbers(budget + 1, last_page)
-    .any(page => @sheets[page].stage() != :empty or @sheets[page].was_ever_released())
+    .any(page => @pages[page].stage() != :empty or @pages[page].was_ever_released())
   cuts_spread = @spreads.any(spread => facing_pages(spread).all(page => page > budget))
   refusals = reasons([
     (cuts_page or cuts_spread, "409 budget_too_small"),
-    (size != @size and @sheets.any(sheet => sheet.was_ever_released()), "409 printing_started"),
+    (size != @size and @pages.any(page => page.was_ever_released()), "409 printing_started"),
   ])
 
   if refusals.is_empty() {
@@ -170,7 +170,7 @@ pub fn Book.start_spread(edit self, spread: Int) -> Refusals {
 
 pub fn Book.remove_spread(edit self, spread: Int) -> Refusals {
   if not @spreads.has(spread) { return ["404 not_found"] }
-  if facing_pages(spread).any(page => @sheets[page].stage() != :empty) {
+  if facing_pages(spread).any(page => @pages[page].stage() != :empty) {
     return ["409 spread_not_empty"]
   }
 
@@ -190,15 +190,15 @@ pub fn Book.lay_out(
     (page > @budget, "409 over_budget"),
     (not @spreads.any(spread => facing_pages(spread).has(page)), "409 no_spread"),
     (tags.any(id => @position(id) is none), "409 unknown_student"),
-    (@sheets[page].stage() == :released, "409 page_released"),
-    (version != @sheets[page].events.size, "409 stale_version"),
+    (@pages[page].stage() == :released, "409 page_released"),
+    (version != @pages[page].events.size, "409 stale_version"),
   ])
 
   if refusals.is_empty() {
-    @sheets[page].content = content
-    @sheets[page].tags = []
-    for id in tags { @sheets[page].tags.push_unique(id) }
-    @sheets[page].log("laid_out", :draft, by)
+    @pages[page].content = content
+    @pages[page].tags = []
+    for id in tags { @pages[page].tags.push_unique(id) }
+    @pages[page].log("laid_out", :draft, by)
   }
 
   refusals
@@ -206,12 +206,12 @@ pub fn Book.lay_out(
 
 pub fn Book.move(edit self, by: Str, page: Int, version: Int, move: Move) -> Refusals {
   if by != the_adviser and move is :signoff | :reopen { return ["403 forbidden"] }
-  stage = @sheets[page].stage()
+  stage = @pages[page].stage()
   if stage == :empty { return ["404 not_found"] }
   lacks_consent =
-    @roster.any(member => member.consent() != :granted and @sheets[page].tags.has(member.id))
+    @roster.any(member => member.consent() != :granted and @pages[page].tags.has(member.id))
   refusals = reasons([
-    (version != @sheets[page].events.size, "409 stale_version"),
+    (version != @pages[page].events.size, "409 stale_version"),
     (move == :clear and stage == :released, "409 page_released"),
     (move == :finish and stage != :draft, "409 already_finished"),
     (move == :finish and lacks_consent, "409 no_consent"),
@@ -220,16 +220,16 @@ pub fn Book.move(edit self, by: Str, page: Int, version: Int, move: Move) -> Ref
   ])
 
   if not refusals.is_empty() { return refusals }
-  edit sheet = @sheets[page]
+  edit moved = @pages[page]
   match move {
     :clear => {
-      sheet.content = ""
-      sheet.tags = []
-      sheet.log("cleared", :empty, by)
+      moved.content = ""
+      moved.tags = []
+      moved.log("cleared", :empty, by)
     }
-    :finish => sheet.log("finished", :finished, by)
-    :signoff => sheet.log("signed_off", :signed_off, by)
-    :reopen => sheet.log("reopened", :draft, by)
+    :finish => moved.log("finished", :finished, by)
+    :signoff => moved.log("signed_off", :signed_off, by)
+    :reopen => moved.log("reopened", :draft, by)
   }
 
   []
@@ -237,12 +237,12 @@ pub fn Book.move(edit self, by: Str, page: Int, version: Int, move: Move) -> Ref
 
 pub fn Book.release(edit self, signature: Int) -> Refusals {
   pages = @signatures().get(signature - 1) else return ["404 not_found"]
-  waiting = pages.filter(page => @sheets[page].stage() != :released)
+  waiting = pages.filter(page => @pages[page].stage() != :released)
   if waiting.is_empty() { return ["409 already_released"] }
   if @unready(pages).size > 0 or @short().size > 0 { return ["409 release_blocked"] }
   for page in waiting {
-    @sheets[page].tags_at_printer = @sheets[page].tags
-    @sheets[page].log("released", :released, the_adviser)
+    @pages[page].tags_at_printer = @pages[page].tags
+    @pages[page].log("released", :released, the_adviser)
   }
 
   []
@@ -273,7 +273,7 @@ pub fn Book.set_consent(edit self, id: Str, granted: Bool, seen: Int?) -> Refusa
 
   if not granted {
     for page in @pages_with(id) {
-      @sheets[page].log("consent_withdrawn", :draft, the_adviser, id)
+      @pages[page].log("consent_withdrawn", :draft, the_adviser, id)
     }
   }
 
@@ -296,6 +296,10 @@ fn Book.find_school_id(self, school_id: Text) -> Int? {
   @roster.find_where(member => member.school_id == school_id)
 }
 
+pub fn Book.load_refusals(self, lines: [Line]) -> Refusals {
+  reasons([(lines.is_empty(), "400 bad_request"), (@problems(lines).size > 0, "400 bad_sheet")])
+}
+
 // The header is line 1.
 pub fn Book.problems(self, lines: [Line]) -> List<Problem> {
   var problems = List<Problem>()
@@ -313,7 +317,8 @@ pub fn Book.problems(self, lines: [Line]) -> List<Problem> {
 }
 
 // Sends each row, and then each removal, as requests of their own, and reports what they turned out
-// to do. `new_id` gives the id that the server chose for a school id.
+// to do. This is for a sheet with no `load_refusals`. `new_id` gives the id that the server chose
+// for a school id.
 pub fn Book.load(
   edit self,
   lines: [Line],
@@ -321,7 +326,7 @@ pub fn Book.load(
   new_id: fn(Str) -> Text,
 ) -> Report {
   var report = Report {}
-  sheets_before = copy @sheets
+  pages_before = copy @pages
   for line in lines {
     if @find_school_id(line.school_id) is none {
       @roster.push(Member {
@@ -359,8 +364,8 @@ pub fn Book.load(
     }
   }
 
-  report.reopened = numbers(1, last_page).filter(page => @sheets[page] != sheets_before[page])
-  report.recalled = report.reopened.filter(page => sheets_before[page].stage() == :released)
+  report.reopened = numbers(1, last_page).filter(page => @pages[page] != pages_before[page])
+  report.recalled = report.reopened.filter(page => pages_before[page].stage() == :released)
   report.not_listed = @roster
     .filter(member => lines.all(line => member.school_id != line.school_id))
     .map(member => member.id)

@@ -101,7 +101,7 @@ pub State is saved_state.Stored {
 
     // Those only look at the rows that changed. These are about the whole book, and never run.
     if not tx.skips_proof {
-      proved require if before.is_sound() { after.is_sound() }
+      proved require if before.has_consent_outside_drafts() { after.has_consent_outside_drafts() }
       proved require if before.knows_everyone_tagged() and before.has_only_recalled_copies() {
         after.knows_everyone_tagged()
       }
