@@ -1,18 +1,12 @@
 // Takes the largest sheets through the built server. One of 2,000,000 bytes adds 5,000 students,
 // and another withdraws them all from 1,000 pages. slow/largest_load.sh runs this with full pages.
-import exec
 import json { Json }
-import settings
-import tasks
 import web
-import ./built_server { adviser, send, start }
+import ./built_server {
+  adviser, for_each_page, kill_and_restart, lay_out, load, page_count, put_book, start, stop,
+  student_count, students, tags_per_page,
+}
 
-const student_count = 5_000
-const page_count = 1_000
-const clients = 8
-
-data Student is Json { id: Text, school_id: Text }
-data Roster is Json { students: List<Student> }
 data Page is Json { version: Int }
 
 data Report is Json {
@@ -25,61 +19,42 @@ data Report is Json {
 
 fn school_ids() -> List<Text> { List.filled_by(student_count, i => i.zero_pad(32)) }
 
-fn send_sheet(api: web.Client, path: Url, letter: Str, consent: Str) -> Report {
+fn load_everyone(api: web.Client, letter: Str, consent: Str) -> Report {
   var sheet = "school_id,name,consent\n"
   for school_id in school_ids() { sheet.add("{school_id},{letter.repeat(180)},{consent}\n") }
   sheet.add(",".repeat(2_000_000 - sheet.size))
-  request = web.Request { method: "POST", body: :bytes("text/csv", sheet), timeout: 2m }
-  json.decode<Report>(api.request(path, request).full_body())
-}
-
-fn load(api: web.Client, letter: Str, consent: Str) -> Report {
-  planned = send_sheet(api, "/roster?dry_run=true", letter, consent)
-  if send_sheet(api, "/roster", letter, consent) != planned { panic("the dry run was wrong") }
-  planned
+  json.decode<Report>(load(api, sheet))
 }
 
 fn main() {
-  tags_per_page = settings.int("TAGS_PER_PAGE", 1, 1_000) else 200
-  api = adviser()
+  (api, tag_count) = (adviser(), tags_per_page())
   var server = start()
-  first = load(api, "é", "yes")
-  students = api.get_json<Roster>("/students?consent=granted").students
+  first = load_everyone(api, "é", "yes")
+  roster = students(api, "/students?consent=granted")
   if first.added != school_ids()
       or first.granted != school_ids()
-      or students.map(student => student.school_id) != school_ids() {
+      or roster.map(student => student.school_id) != school_ids() {
     panic("not everyone was added in order")
   }
 
-  book = json.object().put("page_budget", page_count).put("signature_size", 50).put("minimum", 0)
-  _ = send(api, "PUT", "/book", book.finish())
-  _ = tasks.map_index(
-    clients,
-    client => for page in 1 + client..=page_count by clients {
-      ids = List.filled_by(
-        tags_per_page,
-        i => students[(page * tags_per_page + i) % student_count].id,
-      )
-      layout = json.object().put("version", 0).put("content", "Everyone").put("students", ids)
-      _ = send(api, "PUT", "/spreads/{page / 2}", `{"title":"Everyone"}`)
-      _ = send(api, "PUT", "/pages/{page}", layout.finish())
-    },
-  )
+  put_book(api, minimum: 0)
+  for_each_page(page => {
+    ids = List.filled_by(tag_count, i => roster[(page * tag_count + i) % student_count].id)
+    lay_out(api, page, 0, "Everyone", ids)
+  })
 
-  second = load(api, "ü", "no")
+  second = load_everyone(api, "ü", "no")
   if second.renamed != school_ids()
       or second.withdrawn != school_ids()
       or second.reopened.size != page_count {
     panic("not everyone was withdrawn")
   }
 
-  // It's all really on the disk.
-  _ = exec.stop(server, :kill, 0s)
-  server = start()
-  if api.get_json<Roster>("/students?q=%C3%BC&consent=withdrawn").students.size != student_count
-      or api.get_json<Page>("/pages/{page_count}").version != 1 + tags_per_page {
+  kill_and_restart(edit server)
+  if students(api, "/students?q=%C3%BC&consent=withdrawn").size != student_count
+      or api.get_json<Page>("/pages/{page_count}").version != 1 + tag_count {
     panic("a load was lost")
   }
 
-  if exec.stop(server, :term, 10s) is not :exited(0) { panic("the server didn't stop cleanly") }
+  stop(server)
 }
