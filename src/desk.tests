@@ -171,11 +171,8 @@ pub fn send_sheet(client: TestClient, sheet: Str, query: Str = "") -> Reply {
 pub const removing = "?remove_missing=true"
 
 pub fn try_sheet(client: TestClient, sheet: Str, remove_missing: Bool = false) -> Reply {
-  send_sheet(
-    client,
-    sheet,
-    if remove_missing { "{removing}&dry_run=true" } else { "?dry_run=true" },
-  )
+  query = if remove_missing { "{removing}&dry_run=true" } else { "?dry_run=true" }
+  send_sheet(client, sheet, query)
 }
 
 // The rows for the school ids from `first` to `last`, which each end with `rest`.

@@ -156,6 +156,8 @@ test "a load logs its removals first, and a decision is logged even if it change
 
     (since, sheet) = (checkpoint(), "school_id,name,consent | 1,Ann,yes | 3,Cy,no")
     report = Report { withdrawn: ["3"], removed: ["4"], not_listed: [bo] }
+
+    // However it's spelt, a dry run changes nothing and logs nothing.
     for word in ["1", "yes", "TRUE"] {
       expect_report(send_sheet(adviser(), sheet, "?remove_missing=1&dry_run={word}"), report)
     }

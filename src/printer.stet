@@ -12,7 +12,7 @@ pub fn Status.is_at_printer(self) -> Bool {
   @stage == :released or @needs_recall
 }
 
-// The same, for claims.
+// The same of a page of the book, for claims.
 pub spec fn State.is_at_printer(self, page: Int) -> Bool {
   @statuses.row(page) is some(status) and (status.stage == :released or status.needs_recall)
 }
@@ -40,13 +40,12 @@ pub spec fn State.printer_shows(self, page: Int, student: Str) -> Bool {
 }
 
 // A student who is still pictured has to stay on the roster, or their consent could never be
-// withdrawn. Both ways of removing one claim to go by this.
+// withdrawn. The claims of `students.remove` and `find_leavers` both go by this.
 pub spec fn State.is_pictured(self, student: Str) -> Bool {
   any page: Int { @shows(page, student) or @superseded_shows(page, student) }
 }
 
-// That comes to being on a page or on the printer's copy of one, in any book that the desk can
-// make.
+// In any book that the desk can make, that means on a page or on the printer's copy of one.
 pub proof fn pictured_means_here_or_at_printer(state: State, student: Str) {
   require state.has_only_recalled_copies()
   claim state.is_pictured(student) == any page: Int {
